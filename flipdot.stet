@@ -3,5 +3,7 @@
 pub module
 
 import ./raster/op
+import ./raster/rect
 
 pub type Op = op.Op
+pub type Rect = rect.Rect

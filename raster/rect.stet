@@ -1,0 +1,38 @@
+// Rectangles of dots, and clipping.
+
+// x grows to the right and y downward. A rectangle may be anywhere, and is empty unless its width
+// and its height are both positive.
+pub data Rect { x: Int, y: Int, width: Int, height: Int }
+
+pub fn Rect.new(x: Int, y: Int, width: Int, height: Int) -> Rect { Rect { x, y, width, height } }
+
+pub spec fn Rect.covers(self, x: Int, y: Int) -> Bool {
+  @x <= x < @x + @width and @y <= y < @y + @height
+}
+
+// What's left of a blit along one axis: `length` dots go from `from` in the source to `to` in the
+// target.
+pub data Span { from: Size, to: Size, length: Size }
+
+// Clips one axis of a blit to a source and a target of the given sizes. Returns none if no dot is
+// left. It works in 128 bits, so that no position or length can overflow.
+pub inline fn clip(from: Int, to: Int, length: Int, source_size: Size, target_size: Size) -> Span? {
+  claim never panics
+  claim if result is some(span) {
+    span.length > 0
+      and span.to - span.from == to - from
+      and span.from + span.length <= source_size
+      and span.to + span.length <= target_size
+  }
+
+  // A dot is kept exactly when it was asked for, and lies in both the source and the target.
+  claim every dot: Int {
+    (result is some(span) and span.to <= dot < span.to + span.length)
+      == (to <= dot < to + length and 0 <= dot < target_size and 0 <= dot - to + from < source_size)
+  }
+
+  start = max(0, max(-i128(from), -i128(to)))
+  end = min(i128(length), min(i128(source_size) - from, i128(target_size) - to))
+  if start >= end { return none }
+  Span { from: Size(from + start), to: Size(to + start), length: Size(end - start) }
+}

@@ -1,0 +1,18 @@
+expect clip(2, 5, 3, 10, 10) == Span { from: 2, to: 5, length: 3 }
+
+test "a span is cut at both ends, by either bitmap" {
+  expect clip(-2, 1, 20, 10, 30) == Span { from: 0, to: 3, length: 10 }
+  expect clip(1, -2, 20, 30, 10) == Span { from: 3, to: 0, length: 10 }
+}
+
+test "nothing is left of a span that misses, or has no length" {
+  expect clip(0, 10, 5, 10, 10) is none
+  expect clip(-5, 0, 5, 10, 10) is none
+  expect clip(0, 0, each(0, -1, Int.min_value()), 10, 10) is none
+}
+
+test "a span may start and end very far away" {
+  far = Int.max_value()
+  expect clip(3 - far, 3 - far, far, 10, 10) == Span { from: 0, to: 0, length: 3 }
+  expect clip(Int.min_value(), far, far, 10, 10) is none
+}
