@@ -2,8 +2,11 @@
 
 pub module
 
+import ./raster/bitmap
 import ./raster/op
 import ./raster/rect
 
 pub type Op = op.Op
 pub type Rect = rect.Rect
+pub type Bitmap = bitmap.Bitmap
+pub type BadPicture = bitmap.BadPicture

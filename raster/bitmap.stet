@@ -1,0 +1,103 @@
+// A picture of one bit a dot.
+//
+// A word holds 64 dots of one row, with the leftmost in its lowest bit. The picture is cut into
+// upright strips, one word wide, and each strip's words are stored together from top to bottom:
+//
+//   words[0]  words[height]      words[2 * height]
+//   words[1]  words[height + 1]  …
+//
+// All the way down a strip, a blit has the same shift and the same edge mask. So its inner loop has
+// no special first or last word, and runs on vectors even for something as narrow as a letter.
+
+import ./rect { Rect }
+
+pub const word_size = 64
+
+// The bits past the right edge are always 0, so two bitmaps are equal when their dots are.
+pub type Bitmap { pub readonly width: Size, pub readonly height: Size, words: List<u64> }
+  where words.size == strip_count(width) * height
+
+pub Bitmap is Equal
+
+fn strip_count(width: Size) -> Size { (width + word_size - 1) / word_size }
+
+// Returns a bitmap whose dots are all dark.
+pub fn Bitmap.new(width: Size, height: Size) -> Bitmap {
+  Bitmap { width, height, words: List.filled(strip_count(width) * height, u64(0)) }
+}
+
+pub fn Bitmap.bounds(self) -> Rect { Rect(0, 0, @width, @height) }
+
+pub fn Bitmap.has(self, x: Int, y: Int) -> Bool { 0 <= x < @width and 0 <= y < @height }
+
+// Returns whether a dot is lit, or none if it's off the bitmap.
+pub fn Bitmap.get(self, x: Int, y: Int) -> Bool? {
+  if not @has(x, y) { return none }
+  (@word(x / word_size, y) >> (x % word_size)) & 1 == 1
+}
+
+// Lights or darkens one dot. Like all drawing, it ignores a dot that's off the bitmap.
+pub fn Bitmap.set(edit self, x: Int, y: Int, is_lit: Bool) {
+  claim never allocates
+
+  if not @has(x, y) { return }
+  dot = u64(1) << (x % word_size)
+  edit word = @words[x / word_size * @height + y]
+  word = if is_lit { word | dot } else { word & ~dot }
+}
+
+// Returns the 64 dots of row y that start at x = 64 * strip, with the leftmost in the lowest bit.
+// This is the quick way for a board's driver to read a frame.
+pub fn Bitmap.word(self, strip: Int, y: Int) -> u64 {
+  require 0 <= strip < strip_count(@width), 0 <= y < @height
+
+  @words[strip * @height + y]
+}
+
+pub simd fn Bitmap.count_lit(self) -> Int {
+  var count = 0
+  for word in @words { count += word.count_ones() }
+  count
+}
+
+// Lines and columns are counted from 1.
+pub type BadPicture = ragged(line: Int) | not_a_dot(line: Int, column: Int)
+
+BadPicture is Shown {
+  fn text(self) -> Text {
+    match self {
+      :ragged(line) => "line {line} of the picture isn't as long as the first"
+      :not_a_dot(line, column) => "line {line}, column {column} of the picture isn't # or ."
+    }
+  }
+}
+
+// Reads a picture that has a line for each row, with # for a lit dot and . for a dark one.
+pub fn Bitmap.parse(picture: Str) -> Bitmap fails BadPicture {
+  rows = picture.lines()
+  width = rows.first()?.size else 0
+  for y, row in rows {
+    if row.bytes.find_where(c => c != '#' and c != '.') is some(x) { fail :not_a_dot(y + 1, x + 1) }
+    if row.size != width { fail :ragged(y + 1) }
+  }
+
+  var bitmap = Bitmap(width, rows.size)
+  for y, row in rows {
+    for x, c in row.bytes { bitmap.set(x, y, c == '#') }
+  }
+
+  bitmap
+}
+
+// Returns the picture as `parse` reads it, with no newline after the last row.
+pub fn Bitmap.picture(self) -> Text {
+  var picture = ""
+  for y in 0..@height {
+    if y > 0 { picture.push('\n') }
+    for x in 0..@width {
+      picture.push(if @get(x, y) == true { '#' } else { '.' })
+    }
+  }
+
+  picture
+}

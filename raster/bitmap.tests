@@ -1,0 +1,35 @@
+test "a dot is set by itself, on either side of a word's edge" {
+  x = each(0, 63, 64, 129)
+  var bitmap = Bitmap(130, 3)
+  bitmap.set(x, 1, true)
+  expect bitmap.get(x, 1) == true and bitmap.count_lit() == 1
+  bitmap.set(x, 1, false)
+  expect bitmap == Bitmap(130, 3)
+}
+
+test "a dot off the bitmap can't be read or set" {
+  (x, y) = each((-1, 0), (5, 0), (0, -1), (0, 2), (Int.max_value(), Int.min_value()))
+  var bitmap = Bitmap(5, 2)
+  bitmap.set(x, y, true)
+  expect bitmap.get(x, y) is none and bitmap.count_lit() == 0
+}
+
+test "a word has its leftmost dot in its lowest bit" {
+  var bitmap = Bitmap(70, 2)
+  bitmap.set(64, 1, true)
+  bitmap.set(66, 1, true)
+  expect bitmap.word(1, 1) == 0b101 and bitmap.word(0, 1) == 0 and bitmap.word(1, 0) == 0
+}
+
+test "a picture is read and written" {
+  bitmap = Bitmap.parse("#..\n.##\n")
+  expect bitmap.bounds() == Rect(0, 0, 3, 2)
+  expect bitmap.get(0, 0) == true and bitmap.get(0, 1) == false
+  expect bitmap.picture() == "#..\n.##"
+  expect Bitmap.parse("") == Bitmap(0, 0)
+}
+
+test "a bad picture is refused, with the place" {
+  expect Bitmap.parse("##\n#") fails :ragged(2)
+  expect Bitmap.parse("##\n#é") fails :not_a_dot(2, 2)
+}
