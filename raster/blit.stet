@@ -1,0 +1,69 @@
+// Combines rectangles: clips them, and then hands each strip of the target to an inner loop.
+
+part of bitmap
+
+// Combines the rectangle `from` of the source into this bitmap, with its top left corner at (x, y).
+// Whatever lies off either bitmap is left out.
+pub simd fn Bitmap.blit(edit self, source: Bitmap, from: Rect, x: Int, y: Int, op: Op) {
+  claim never allocates
+  claim terminates
+  tested claim is_blit(old self, self, source, from, x, y, op)
+
+  columns = clip(from.x, x, from.width, source.width, @width) else return
+  rows = clip(from.y, y, from.height, source.height, @height) else return
+  for strip in first_strip(columns)..end_strip(columns) {
+    feed = Feed(columns, strip)
+    left = source.words[feed.left * source.height + rows.from..][..rows.length]
+    right = source.words[feed.right * source.height + rows.from..][..rows.length]
+    edit target = @words[strip * @height + rows.to..][..rows.length]
+    combine(edit target, left, right, feed.shift, Mixer(op, feed.mask))
+  }
+}
+
+// Combines all of the source into this bitmap, with its top left corner at (x, y).
+pub fn Bitmap.draw(edit self, source: Bitmap, x: Int, y: Int, op: Op = :replace) {
+  claim never allocates
+  claim terminates
+
+  @blit(source, source.bounds(), x, y, op)
+}
+
+// Combines lit dots into every dot of the area. So :set lights it, :clear darkens it, and :invert
+// flips it.
+pub simd fn Bitmap.fill(edit self, area: Rect, op: Op) {
+  claim never allocates
+  claim terminates
+
+  columns = clip(area.x, area.x, area.width, @width, @width) else return
+  rows = clip(area.y, area.y, area.height, @height, @height) else return
+  for strip in first_strip(columns)..end_strip(columns) {
+    mixer = Mixer(op, Feed(columns, strip).mask)
+    for edit word in @words[strip * @height + rows.to..][..rows.length] {
+      word = mixer.mix(u64.max_value(), word)
+    }
+  }
+}
+
+// What a blit means, one dot at a time.
+spec fn is_blit(
+  before: Bitmap,
+  after: Bitmap,
+  source: Bitmap,
+  from: Rect,
+  x: Int,
+  y: Int,
+  op: Op,
+) -> Bool {
+  after.bounds() == before.bounds() and every dot in 0..before.width * before.height {
+    (column, row) = (dot % before.width, dot / before.width)
+    (source_x, source_y) = (column - x + from.x, row - y + from.y)
+    was_lit = before.get(column, row) == true
+    is_covered = from.covers(source_x, source_y) and source.bounds().covers(source_x, source_y)
+    after.get(column, row)
+      == if is_covered {
+        op.apply(source.get(source_x, source_y) == true, was_lit)
+      } else {
+        was_lit
+      }
+  }
+}
