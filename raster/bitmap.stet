@@ -13,7 +13,7 @@ part blit
 
 import ./op { Mixer, Op }
 import ./rect { Rect, Span, clip }
-import ./strip { Feed, combine, end_strip, first_strip, word_size }
+import ./strip { Feed, combine, combine_within, end_strip, first_strip, word_size }
 
 // The bits past the right edge are always 0, so two bitmaps are equal when their dots are.
 pub type Bitmap { pub readonly width: Size, pub readonly height: Size, words: List<u64> }

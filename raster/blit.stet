@@ -20,6 +20,33 @@ pub simd fn Bitmap.blit(edit self, source: Bitmap, from: Rect, x: Int, y: Int, o
   }
 }
 
+// Like `blit`, with this bitmap as its own source. The two rectangles may overlap, and the result
+// is as though the source had been set aside first.
+pub simd fn Bitmap.blit_within(edit self, from: Rect, x: Int, y: Int, op: Op) {
+  claim never allocates
+  claim terminates
+  tested claim is_blit(old self, self, old self, from, x, y, op)
+
+  columns = clip(from.x, x, from.width, @width, @width) else return
+  rows = clip(from.y, y, from.height, @height, @height) else return
+  (first, end) = (first_strip(columns), end_strip(columns))
+  for done in 0..end - first {
+    // Dots that move right come from this strip or those to its left, so those are written later.
+    strip = if columns.to > columns.from { end - 1 - done } else { first + done }
+    feed = Feed(columns, strip)
+    combine_within(
+      edit @words,
+      target: strip * @height + rows.to,
+      left: feed.left * @height + rows.from,
+      right: feed.right * @height + rows.from,
+      count: rows.length,
+      is_moving_down: rows.to > rows.from,
+      shift: feed.shift,
+      mixer: Mixer(op, feed.mask),
+    )
+  }
+}
+
 // Combines all of the source into this bitmap, with its top left corner at (x, y).
 pub fn Bitmap.draw(edit self, source: Bitmap, x: Int, y: Int, op: Op = :replace) {
   claim never allocates

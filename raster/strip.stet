@@ -60,3 +60,61 @@ pub inline fn combine(edit target: [u64], left: [u64], right: [u64], shift: Shif
     target[y] = mixer.mix(funnel(left[y], right[y], shift), target[y])
   }
 }
+
+const block_size = 8
+
+// Like `combine`, for runs of `count` rows that start at the given places in one list, and may
+// overlap. It works from the end that the rows are moving toward, so a word is always read before
+// it's overwritten.
+pub inline fn combine_within(
+  edit words: [u64],
+  target: Size,
+  left: Size,
+  right: Size,
+  count: Size,
+  is_moving_down: Bool,
+  shift: Shift,
+  mixer: Mixer,
+) {
+  require target + count <= words.size, left + count <= words.size, right + count <= words.size
+
+  in_blocks = count - count % block_size
+  if is_moving_down {
+    for y in reverse in_blocks..count {
+      combine_block<1>(edit words, target + y, left + y, right + y, shift, mixer)
+    }
+
+    for block in reverse 0..count / block_size {
+      y = block * block_size
+      combine_block<block_size>(edit words, target + y, left + y, right + y, shift, mixer)
+    }
+  } else {
+    for block in 0..count / block_size {
+      y = block * block_size
+      combine_block<block_size>(edit words, target + y, left + y, right + y, shift, mixer)
+    }
+
+    for y in in_blocks..count {
+      combine_block<1>(edit words, target + y, left + y, right + y, shift, mixer)
+    }
+  }
+}
+
+// Reads all n rows into vector registers before it writes any, so they may overlap each other.
+inline fn combine_block<n>(
+  edit words: [u64],
+  target: Size,
+  left: Size,
+  right: Size,
+  shift: Shift,
+  mixer: Mixer,
+) {
+  require target + n <= words.size, left + n <= words.size, right + n <= words.size
+
+  var block = [u64(0); n]
+  for k in 0..n {
+    block[k] = mixer.mix(funnel(words[left + k], words[right + k], shift), words[target + k])
+  }
+
+  for k in 0..n { words[target + k] = block[k] }
+}

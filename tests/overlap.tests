@@ -1,0 +1,40 @@
+import flipdot { Bitmap, Op, Rect }
+import ./model { Dots, Height, Width, extremes, near, noise }
+
+fn check_within(dots: Dots, from: Rect, x: Int, y: Int, op: Op) {
+  var bitmap = dots.bitmap()
+  bitmap.blit_within(from, x, y, op)
+  expect bitmap == dots.blit(dots, from, x, y, op).bitmap()
+}
+
+test "a dot that's copied onto its neighbor doesn't smear" {
+  var board = Bitmap.parse("#...\n....\n....")
+  board.blit_within(board.bounds(), 1, 1, :paint)
+  expect board.picture() == "#...\n.#..\n...."
+}
+
+test "a blit within a bitmap matches the plain version" (size: (Width, Height), op: Op, seed: u8) {
+  dots = noise(size.0, size.1, seed)
+  check_within(dots, dots.any_area(), near(dots.width), near(dots.height), op)
+}
+
+// 19 rows make two blocks and three rows that are left over.
+test "every direction, by less and more than a word or a block" {
+  dots = noise(200, 28, 1)
+  for right in [-65, -64, -63, -1, 0, 1, 63, 64, 65] {
+    for down in [-8, -7, -1, 0, 1, 7, 8] {
+      from = Rect(max(0, -right) + 1, max(0, -down), 133, 19)
+      check_within(dots, from, from.x + right, from.y + down, :xor)
+    }
+  }
+}
+
+test "every operation, on rectangles that overlap" {
+  check_within(noise(140, 12, 1), Rect(2, 1, 135, 10), each(0, 5), each(0, 2), each(Op.all))
+}
+
+test "a rectangle within a bitmap may be anywhere, and of any size" {
+  (from, to, length) = (each(extremes), each(extremes), each(extremes))
+  check_within(noise(70, 2, 1), Rect(from, 0, length, 2), to, 0, :replace)
+  check_within(noise(2, 70, 1), Rect(0, from, 2, length), 0, to, :replace)
+}
