@@ -10,6 +10,21 @@ pub spec fn Rect.covers(self, x: Int, y: Int) -> Bool {
   @x <= x < @x + @width and @y <= y < @y + @height
 }
 
+pub fn Rect.is_empty(self) -> Bool { @width <= 0 or @height <= 0 }
+
+// Returns the dots that are in both rectangles.
+pub inline fn Rect.intersection(self, other: Rect) -> Rect {
+  claim never panics
+  claim every x: Int, y: Int {
+    result.covers(x, y) == (@covers(x, y) and other.covers(x, y))
+  }
+
+  (x, y) = (max(@x, other.x), max(@y, other.y))
+  width = min(i128(@x) + @width, i128(other.x) + other.width) - x
+  height = min(i128(@y) + @height, i128(other.y) + other.height) - y
+  Rect { x, y, width: Int(max(width, 0)), height: Int(max(height, 0)) }
+}
+
 // What's left of a blit along one axis: `length` dots go from `from` in the source to `to` in the
 // target.
 pub data Span { from: Size, to: Size, length: Size }

@@ -16,3 +16,8 @@ test "a span may start and end very far away" {
   expect clip(3 - far, 3 - far, far, 10, 10) == Span { from: 0, to: 0, length: 3 }
   expect clip(Int.min_value(), far, far, 10, 10) is none
 }
+
+test "an intersection is what both rectangles cover" {
+  expect Rect(0, 0, 5, 5).intersection(Rect(3, -2, 9, 4)) == Rect(3, 0, 2, 2)
+  expect Rect(0, 0, 5, 5).intersection(Rect(5, 0, 5, 5)).is_empty()
+}
