@@ -55,6 +55,23 @@ pub fn Bitmap.draw(edit self, source: Bitmap, x: Int, y: Int, op: Op = :replace)
   @blit(source, source.bounds(), x, y, op)
 }
 
+// Like `draw`, but changes nothing outside the window.
+pub fn Bitmap.draw_clipped(
+  edit self,
+  source: Bitmap,
+  window: Rect,
+  x: Int,
+  y: Int,
+  op: Op = :replace,
+) {
+  claim never allocates
+  claim terminates
+
+  shown = window.intersection(Rect(x, y, source.width, source.height))
+  if shown.is_empty() { return }
+  @blit(source, Rect { ..shown, x: shown.x - x, y: shown.y - y }, shown.x, shown.y, op)
+}
+
 // Combines lit dots into every dot of the area. So :set lights it, :clear darkens it, and :invert
 // flips it.
 pub simd fn Bitmap.fill(edit self, area: Rect, op: Op) {
