@@ -62,6 +62,20 @@ pub simd fn Bitmap.count_lit(self) -> Int {
   count
 }
 
+// Returns a copy in which each dot is a square of `factor` dots a side.
+pub fn Bitmap.scaled(self, factor: Size) -> Bitmap {
+  var larger = Bitmap(@width * factor, @height * factor)
+  for y in 0..@height {
+    for x in 0..@width {
+      if @get(x, y) == true {
+        larger.fill(Rect(x * factor, y * factor, factor, factor), :set)
+      }
+    }
+  }
+
+  larger
+}
+
 // Lines and columns are counted from 1.
 pub type BadPicture = ragged(line: Int) | not_a_dot(line: Int, column: Int)
 

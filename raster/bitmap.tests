@@ -33,3 +33,5 @@ test "a bad picture is refused, with the place" {
   expect Bitmap.parse("##\n#") fails :ragged(2)
   expect Bitmap.parse("##\n#é") fails :not_a_dot(2, 2)
 }
+
+expect Bitmap.parse("#.\n.#").scaled(2).picture() == "##..\n##..\n..##\n..##"

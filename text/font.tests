@@ -1,0 +1,51 @@
+fn tiny() -> Font {
+  glyphs = [('I', "#.\n#."), ('L', "#..\n##."), ('é', ".#.\n#..")]
+  Font(
+    Map.of(glyphs, ((character, picture)) => (character, Bitmap.parse(picture))),
+    Bitmap.parse("#\n."),
+  )
+}
+
+test "glyphs follow each other, each at its own width" {
+  expect tiny().width_of("LIé") == 8
+  expect tiny().render("LIé").picture() == "#..#..#.\n##.#.#.."
+  expect tiny().render("") == Bitmap(0, 2)
+}
+
+test "a character with no glyph shows as missing" {
+  expect tiny().render("I?日\n").picture() == "#.###\n#...."
+}
+
+test "negative text has no stripes between its letters" {
+  var board = Bitmap(7, 2)
+  tiny().draw(edit board, "IL", 1, 0, :negative)
+  expect board.picture() == "..#.##.\n..#..#."
+}
+
+test "text in a window is the same as a blit of all of it" (
+  text: Str,
+  window: (i8, i8, u8, u8),
+  op: Op,
+) {
+  font = tiny()
+  line = "LIé{text}".repeat(12)
+  area = Rect(window.0, window.1 % 3, window.2, window.3)
+  for x in [Int.min_value(), -31, 0, 5, Int.max_value()] {
+    var drawn = Bitmap(100, 4)
+    drawn.fill(Rect(0, 2, 100, 2), :set)
+    var expected = copy drawn
+    font.draw_clipped(edit drawn, line, area, x, 1, op)
+    expected.draw_clipped(font.render(line), area, x, 1, op)
+    expect drawn == expected
+  }
+}
+
+test "a scaled font draws scaled text" {
+  expect tiny().scaled(3).height == 6
+  expect tiny().scaled(3).render("Lé?") == tiny().render("Lé?").scaled(3)
+}
+
+test "a glyph of the wrong height is refused" {
+  glyphs = Map.of_pairs([(Char('A'), Bitmap(3, 4))])
+  expect Font(glyphs, Bitmap(3, 5)) fails WrongHeight { character: 'A' }
+}
