@@ -1,0 +1,77 @@
+ABCDEFGHIJKLM
+.###. ####. .###. ####. ##### ##### .###. #...# ### ..### #...# #.... #...#
+#...# #...# #...# #...# #.... #.... #...# #...# .#. ...#. #..#. #.... ##.##
+#...# #...# #.... #...# #.... #.... #.... #...# .#. ...#. #.#.. #.... #.#.#
+##### ####. #.... #...# ####. ####. #.### ##### .#. ...#. ##... #.... #.#.#
+#...# #...# #.... #...# #.... #.... #...# #...# .#. ...#. #.#.. #.... #...#
+#...# #...# #...# #...# #.... #.... #...# #...# .#. #..#. #..#. #.... #...#
+#...# ####. .###. ####. ##### #.... .###. #...# ### .##.. #...# ##### #...#
+
+NOPQRSTUVWXYZ
+#...# .###. ####. .###. ####. .#### ##### #...# #...# #...# #...# #...# #####
+#...# #...# #...# #...# #...# #.... ..#.. #...# #...# #...# #...# #...# ....#
+##..# #...# #...# #...# #...# #.... ..#.. #...# #...# #...# .#.#. .#.#. ...#.
+#.#.# #...# ####. #...# ####. .###. ..#.. #...# #...# #.#.# ..#.. ..#.. ..#..
+#..## #...# #.... #.#.# #.#.. ....# ..#.. #...# #...# #.#.# .#.#. ..#.. .#...
+#...# #...# #.... #..#. #..#. ....# ..#.. #...# .#.#. ##.## #...# ..#.. #....
+#...# .###. #.... .##.# #...# ####. ..#.. .###. ..#.. #...# #...# ..#.. #####
+
+abcdefghijklm
+..... #.... ..... ....# ..... ..## ..... #.... .#. ..# #... ##. .....
+..... #.... ..... ....# ..... .#.. ..... #.... ... ... #... .#. .....
+.###. ####. .#### .#### .###. #### .#### ####. ##. .## #..# .#. ##.#.
+....# #...# #.... #...# #...# .#.. #...# #...# .#. ..# #.#. .#. #.#.#
+.#### #...# #.... #...# ##### .#.. #...# #...# .#. ..# ##.. .#. #.#.#
+#...# #...# #.... #...# #.... .#.. #...# #...# .#. ..# #.#. .#. #.#.#
+.#### ####. .#### .#### .###. .#.. .#### #...# ### ..# #..# ### #.#.#
+..... ..... ..... ..... ..... .... ....# ..... ... ..# .... ... .....
+..... ..... ..... ..... ..... .... .###. ..... ... ##. .... ... .....
+
+nopqrstuvwxyz
+..... ..... ..... ..... .... ..... .#.. ..... ..... ..... ..... ..... .....
+..... ..... ..... ..... .... ..... .#.. ..... ..... ..... ..... ..... .....
+####. .###. ####. .#### #.## .#### #### #...# #...# #...# #...# #...# #####
+#...# #...# #...# #...# ##.. #.... .#.. #...# #...# #...# .#.#. #...# ...#.
+#...# #...# #...# #...# #... .###. .#.. #...# #...# #.#.# ..#.. #...# ..#..
+#...# #...# #...# #...# #... ....# .#.. #...# .#.#. #.#.# .#.#. #...# .#...
+#...# .###. ####. .#### #... ####. ..## .#### ..#.. .#.#. #...# .#### #####
+..... ..... #.... ....# .... ..... .... ..... ..... ..... ..... ....# .....
+..... ..... #.... ....# .... ..... .... ..... ..... ..... ..... .###. .....
+
+01234 56789
+.###. ..#.. .###. .###. ...#. ... ##### ..##. ##### .###. .###.
+#...# .##.. #...# #...# ..##. ... #.... .#... ....# #...# #...#
+#..## ..#.. ....# ....# .#.#. ... ####. #.... ...#. #...# #...#
+#.#.# ..#.. ...#. ..##. #..#. ... ....# ####. ..#.. .###. .####
+##..# ..#.. ..#.. ....# ##### ... ....# #...# .#... #...# ....#
+#...# ..#.. .#... #...# ...#. ... #...# #...# .#... #...# ...#.
+.###. .###. ##### .###. ...#. ... .###. .###. .#... .###. .##..
+
+!"#$%&'()*+,-./:
+# #.# .#.#. ..#.. ##... .##.. # ..# #.. ..... ..... .. .... . ....# .
+# #.# .#.#. .#### ##..# #..#. # .#. .#. ..#.. ..#.. .. .... . ....# .
+# ... ##### #.#.. ...#. #.#.. . #.. ..# #.#.# ..#.. .. .... . ...#. #
+# ... .#.#. .###. ..#.. .#... . #.. ..# .###. ##### .. #### . ..#.. .
+# ... ##### ..#.# .#... #.#.# . #.. ..# #.#.# ..#.. .. .... . .#... .
+. ... .#.#. ####. #..## #..#. . .#. .#. ..#.. ..#.. .. .... . #.... #
+# ... .#.#. ..#.. ...## .##.# . ..# #.. ..... ..... .# .... # #.... .
+. ... ..... ..... ..... ..... . ... ... ..... ..... #. .... . ..... .
+
+;<=>?@[\]^_`{|}~
+.. ...# .... #... .###. .###. ### #.... ### ..#.. ..... #. ..# # #.. .....
+.. ..#. .... .#.. #...# #...# #.. #.... ..# .#.#. ..... .# .#. # .#. .....
+.# .#.. #### ..#. ....# #.### #.. .#... ..# #...# ..... .. .#. # .#. .#...
+.. #... .... ...# ...#. #.#.# #.. ..#.. ..# ..... ..... .. #.. # ..# #.#.#
+.. .#.. #### ..#. ..#.. #.### #.. ...#. ..# ..... ..... .. .#. # .#. ...#.
+.. ..#. .... .#.. ..... #.... #.. ....# ..# ..... ..... .. .#. # .#. .....
+.# ...# .... #... ..#.. .###. ### ....# ### ..... ..... .. ..# # #.. .....
+#. .... .... .... ..... ..... ... ..... ... ..... ##### .. ... . ... .....
+
+áãäéíñóöü
+...#. .##.# .#.#. ...#. ..# .##.# ...#. .#.#. .#.#.
+..#.. #..#. ..... ..#.. .#. #..#. ..#.. ..... .....
+.###. .###. .###. .###. ... ..... .###. .###. #...#
+....# ....# ....# #...# ##. ####. #...# #...# #...#
+.#### .#### .#### ##### .#. #...# #...# #...# #...#
+#...# #...# #...# #.... .#. #...# #...# #...# #...#
+.#### .#### .#### .###. ### #...# .###. .###. .####
