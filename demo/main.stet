@@ -1,0 +1,85 @@
+import cli
+import flipdot { Bitmap }
+import ./board { Board }
+
+// A simulated flip-dot departure board.
+data Demo { command: Command }
+
+type Command =
+  | show(frame: Size)    // print a frame of the small board, for a terminal of 120 by 25
+  | play(frames: Size)   // animate the small board there, at 20 frames a second
+  | pbm(frame: Size)     // print a frame of the large board as a PBM picture
+  | bench(frames: Size)  // time that many frames of the large board
+
+Demo is cli.Cli { command as "COMMAND" }
+
+fn main() -> u8 {
+  demo = cli.read<Demo>("demo") catch e { return cli.report(e) }
+  match demo.command {
+    :show(frame) => Console.print(braille(snapshot(Board.small(), frame)))
+    :play(frames) => play(frames)
+    :pbm(frame) => Console.print(pbm(snapshot(Board.large(), frame)))
+    :bench(frames) => bench(frames)
+  }
+
+  0
+}
+
+fn snapshot(take board: Board, frame: Size) -> Bitmap {
+  board.compose(frame)
+  board.dots
+}
+
+fn play(frames: Size) {
+  var board = Board.small()
+  for frame in 0..frames {
+    board.compose(frame)
+    back_to_top = if frame == 0 { "" } else { "\u{1b}[{board.dots.height.ceil_div(4)}A" }
+    Console.print("{back_to_top}{braille(board.dots)}")
+    if Timer.sleep(50ms) is not :woke { return }
+  }
+}
+
+// Also counts the dots that a real board would have to flip, so no frame's work can be skipped.
+fn bench(frames: Size) {
+  var board = Board.large()
+  var previous = Bitmap(board.dots.width, board.dots.height), flips = 0
+  start = Clock.monotonic()
+  for frame in 0..frames {
+    board.compose(frame)
+    previous.draw(board.dots, 0, 0, :xor)
+    flips += previous.count_lit()
+    previous.draw(board.dots, 0, 0)
+  }
+
+  elapsed = Clock.monotonic() - start
+  dots = previous.width * previous.height
+  Console.print("{frames} frames of {dots} dots in {elapsed.ms()} ms, with {flips} flips")
+}
+
+// The bit of a Braille character for each of its dots, which are two across and four down.
+const braille_bits = [[0x01, 0x08], [0x02, 0x10], [0x04, 0x20], [0x40, 0x80]]
+
+fn braille(dots: Bitmap) -> Text {
+  var text = ""
+  for top in 0..dots.height by 4 {
+    if top > 0 { text.push('\n') }
+    for left in 0..dots.width by 2 {
+      var code = 0x2800
+      for y in 0..4 {
+        for x in 0..2 {
+          if dots.get(left + x, top + y) == true { code |= braille_bits[y][x] }
+        }
+      }
+
+      text.push_char(Char.of(u32(code)) else panic("every Braille pattern is a character"))
+    }
+  }
+
+  text
+}
+
+// In this format 1 is black.
+fn pbm(dots: Bitmap) -> Text {
+  "P1\n{dots.width} {dots.height}\n{dots.picture().replace("#", "0").replace(".", "1")}"
+}
