@@ -30,7 +30,7 @@ pub inline fn Rect.intersection(self, other: Rect) -> Rect {
 pub data Span { from: Size, to: Size, length: Size }
 
 // Clips one axis of a blit to a source and a target of the given sizes. Returns none if no dot is
-// left. It works in 128 bits, so that no position or length can overflow.
+// left.
 pub inline fn clip(from: Int, to: Int, length: Int, source_size: Size, target_size: Size) -> Span? {
   claim never panics
   claim if result is some(span) {
@@ -46,6 +46,12 @@ pub inline fn clip(from: Int, to: Int, length: Int, source_size: Size, target_si
       == (to <= dot < to + length and 0 <= dot < target_size and 0 <= dot - to + from < source_size)
   }
 
+  // Most blits need no clipping, and for one as small as a letter, it would be much of the cost.
+  if from >= 0 and to >= 0 and 0 < length <= min(source_size - from, target_size - to) {
+    return Span { from, to, length }
+  }
+
+  // This works in 128 bits, so that no position or length can overflow.
   start = max(0, max(-i128(from), -i128(to)))
   end = min(i128(length), min(i128(source_size) - from, i128(target_size) - to))
   if start >= end { return none }

@@ -81,11 +81,18 @@ pub fn Font.draw_clipped(
 
   visible = window.intersection(target.bounds())
   if visible.is_empty() { return }
+  right = visible.x + visible.width
+  are_rows_visible = visible.y <= y <= visible.y + visible.height - @height
   var pen = x
   for character in text.chars {
-    if pen >= visible.x + visible.width { return }
+    if pen >= right { return }
     glyph = @glyph(character)
-    target.draw_clipped(glyph, visible, pen, y, op)
+    if are_rows_visible and visible.x <= pen <= right - glyph.width {
+      target.draw(glyph, pen, y, op)
+    } else {
+      target.draw_clipped(glyph, visible, pen, y, op)
+    }
+
     pen += glyph.width
   }
 }

@@ -49,3 +49,12 @@ test "a glyph of the wrong height is refused" {
   glyphs = Map.of_pairs([(Char('A'), Bitmap(3, 4))])
   expect Font(glyphs, Bitmap(3, 5)) fails WrongHeight { character: 'A' }
 }
+
+test "a window's edge may cut a letter at any dot" {
+  font = tiny()
+  area = Rect(each(0..4), each(0..3), each(0..7), each(0..4))
+  var drawn = Bitmap(9, 4), expected = Bitmap(9, 4)
+  font.draw_clipped(edit drawn, "LI", area, 1, 1, :set)
+  expected.fill(area.intersection(Rect(1, 1, 5, 2)), :set)
+  expect drawn == expected
+}
