@@ -1,6 +1,7 @@
 import cli
 import flipdot { Bitmap }
 import ./board { Board }
+import ./self_check
 
 // A simulated flip-dot departure board.
 data Demo { command: Command }
@@ -10,6 +11,7 @@ type Command =
   | play(frames: Size)   // animate the small board there, at 20 frames a second
   | pbm(frame: Size)     // print a frame of the large board as a PBM picture
   | bench(frames: Size)  // time that many frames of the large board
+  | check(rounds: Size)  // compare random blits with working one dot at a time
 
 Demo is cli.Cli { command as "COMMAND" }
 
@@ -20,6 +22,7 @@ fn main() -> u8 {
     :play(frames) => play(frames)
     :pbm(frame) => Console.print(pbm(snapshot(Board.large(), frame)))
     :bench(frames) => bench(frames)
+    :check(rounds) => return check(rounds)
   }
 
   0
@@ -55,6 +58,16 @@ fn bench(frames: Size) {
   elapsed = Clock.monotonic() - start
   dots = previous.width * previous.height
   Console.print("{frames} frames of {dots} dots in {elapsed.ms()} ms, with {flips} flips")
+}
+
+fn check(rounds: Size) -> u8 {
+  if self_check.first_mismatch(rounds) is some(blit) {
+    Log.line("this blit gives the wrong picture: {blit}")
+    return 1
+  }
+
+  Console.print("{rounds} rounds matched")
+  0
 }
 
 // The bit of a Braille character for each of its dots, which are two across and four down.
