@@ -41,6 +41,7 @@ pub fn Bitmap.get(self, x: Int, y: Int) -> Bool? {
 // Lights or darkens one dot. Like all drawing, it ignores a dot that's off the bitmap.
 pub fn Bitmap.set(edit self, x: Int, y: Int, is_lit: Bool) {
   claim never allocates
+  claim never panics
 
   if not @has(x, y) { return }
   dot = u64(1) << (x % word_size)

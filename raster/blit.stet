@@ -6,6 +6,7 @@ part of bitmap
 // Whatever lies off either bitmap is left out.
 pub simd fn Bitmap.blit(edit self, source: Bitmap, from: Rect, x: Int, y: Int, op: Op) {
   claim never allocates
+  claim never panics
   claim terminates
   tested claim is_blit(old self, self, source, from, x, y, op)
 
@@ -24,6 +25,7 @@ pub simd fn Bitmap.blit(edit self, source: Bitmap, from: Rect, x: Int, y: Int, o
 // is as though the source had been set aside first.
 pub simd fn Bitmap.blit_within(edit self, from: Rect, x: Int, y: Int, op: Op) {
   claim never allocates
+  claim never panics
   claim terminates
   tested claim is_blit(old self, self, old self, from, x, y, op)
 
@@ -50,6 +52,7 @@ pub simd fn Bitmap.blit_within(edit self, from: Rect, x: Int, y: Int, op: Op) {
 // Combines all of the source into this bitmap, with its top left corner at (x, y).
 pub fn Bitmap.draw(edit self, source: Bitmap, x: Int, y: Int, op: Op = :replace) {
   claim never allocates
+  claim never panics
   claim terminates
 
   @blit(source, source.bounds(), x, y, op)
@@ -65,6 +68,7 @@ pub fn Bitmap.draw_clipped(
   op: Op = :replace,
 ) {
   claim never allocates
+  claim never panics
   claim terminates
 
   shown = window.intersection(Rect(x, y, source.width, source.height))
@@ -76,6 +80,7 @@ pub fn Bitmap.draw_clipped(
 // flips it.
 pub simd fn Bitmap.fill(edit self, area: Rect, op: Op) {
   claim never allocates
+  claim never panics
   claim terminates
 
   columns = clip(area.x, area.x, area.width, @width, @width) else return

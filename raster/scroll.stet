@@ -6,6 +6,7 @@ part of bitmap
 // leave the area or the bitmap are lost, and the space behind them is dark unless `fill_lit`.
 pub fn Bitmap.scroll(edit self, area: Rect, right: Int, down: Int, fill_lit: Bool = false) {
   claim never allocates
+  claim never panics
   claim terminates
 
   visible = area.intersection(@bounds())
@@ -27,6 +28,7 @@ pub fn Bitmap.scroll(edit self, area: Rect, right: Int, down: Int, fill_lit: Boo
 // round. A source with no dots draws nothing.
 pub fn Bitmap.tile(edit self, source: Bitmap, area: Rect, x: Int, y: Int, op: Op = :replace) {
   claim never allocates
+  claim never panics
   claim terminates
 
   visible = area.intersection(@bounds())

@@ -61,6 +61,7 @@ pub fn Font.width_of(self, text: Str) -> Size {
 // Draws one line of text, with its top left corner at (x, y).
 pub fn Font.draw(self, edit target: Bitmap, text: Str, x: Int, y: Int, op: Op = :paint) {
   claim never allocates
+  claim never panics
   claim terminates
 
   @draw_clipped(edit target, text, target.bounds(), x, y, op)
@@ -77,6 +78,7 @@ pub fn Font.draw_clipped(
   op: Op = :paint,
 ) {
   claim never allocates
+  claim never panics
   claim terminates
 
   visible = window.intersection(target.bounds())
