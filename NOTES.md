@@ -10,3 +10,11 @@
 4. A rectangle may be anywhere and of any size. Drawing clips it, and never crashes or hangs.
 5. Drawing allocates nothing.
 6. Tens of thousands of frames, for a board of a few hundred thousand dots, take seconds.
+
+## Other rules
+- A rectangle whose width or height is zero or negative is empty. It isn't turned round.
+- `scroll` moves only the part of its area that's on the bitmap, and no dot comes in from outside the area. With `fill_lit`, the space behind is lit.
+- Tiling with a source that has no dots draws nothing.
+- Text is one line. A character that the font lacks, including a newline, is drawn as its `missing` glyph, which in the built-in font is a box.
+- A glyph includes the gap after it, so a text's width does too. A font whose glyphs differ in height is refused.
+- A picture is refused if its lines differ in length, or have anything but `#` and `.`.

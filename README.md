@@ -1,2 +1,81 @@
 # flipdot
-One-bit bitmaps and a word-at-a-time blitter, for a flip-dot departure board.
+One-bit bitmaps for a flip-dot board, and a blitter that combines any rectangle of one with another under any of the sixteen raster operations. Text and scrolling are built on it. Make your bitmaps and fonts once, and drawing then allocates nothing.
+
+Add it to a program with `stet add PATH/TO/flipdot local/flipdot`.
+
+```stet
+import local/flipdot { Bitmap, Rect, classic_font }
+
+fn main() {
+  font = classic_font()
+  plane = Bitmap.parse("..#...\n#.##..\n######\n#.##..\n..#...")
+  notice = font.render("Now boarding * ")
+  var board = Bitmap(72, 20)
+
+  for frame in 0..10 {
+    board.fill(board.bounds(), :clear)
+    board.draw(plane, 1, 2)
+    font.draw(edit board, "Oslo  B12", 10, 1)
+    if frame % 2 == 1 { board.fill(Rect(39, 0, 19, 9), :invert) }  // The gate blinks.
+    board.tile(notice, Rect(0, 11, 72, 9), -frame, 11)  // The notice moves left.
+  }
+
+  Console.print(board.picture())
+}
+```
+
+## The calls
+x grows to the right and y downward. A position or a rectangle may be anywhere, and whatever lies off a bitmap is left out.
+
+| Call | What it does |
+|-|-|
+| `Bitmap(width, height)`, `Bitmap.parse(picture)` | Makes a dark bitmap, or one from lines of `#` and `.` |
+| `b.blit(source, from, x, y, op)` | Combines the rectangle `from` of the source into b, at (x, y) |
+| `b.blit_within(from, x, y, op)` | The same inside one bitmap, where the rectangles may overlap. `b.blit(b, …)` would need a copy of b |
+| `b.draw(source, x, y)`, `b.draw_clipped(source, window, x, y)` | Blits all of the source, or what falls in a window |
+| `b.fill(area, op)` | Lights, darkens or flips an area, with `:set`, `:clear` or `:invert` |
+| `b.scroll(area, right, down)` | Moves an area's dots, and darkens the space behind them |
+| `b.tile(source, area, x, y)` | Repeats the source over an area, for a pattern or a notice that goes round |
+| `b.get(x, y)`, `b.set(x, y, is_lit)` | Reads or writes one dot |
+| `b.word(n, y)` | Reads dots 64n to 64n + 63 of a row, leftmost in the lowest bit, for a board's driver |
+| `b.count_lit()`, `b.picture()`, `b.scaled(n)` | Counts the lit dots, writes them as text, or makes a larger copy |
+| `classic_font()`, `Font(glyphs, missing)`, `font.scaled(n)` | The built-in font, which is 9 dots high, your own, or a larger one |
+| `font.draw(edit b, text, x, y)`, `font.draw_clipped(edit b, text, window, x, y)` | Draws a line of text |
+| `font.width_of(text)`, `font.render(text)` | Measures a line, or makes a bitmap of it |
+
+`draw`, `draw_clipped` and `tile` take an operation last. It's `:replace` by default, or `:paint` for text. With s for the source's dot and t for the target's, the operations are:
+
+| Operation | Gives | Its opposite | Gives |
+|-|-|-|-|
+| `:clear` | dark | `:set` | lit |
+| `:replace` | s | `:negative` | not s |
+| `:keep` | t | `:invert` | not t |
+| `:paint` | s or t | `:nor` | neither |
+| `:mask` | s and t | `:nand` | not both |
+| `:xor` | s ≠ t | `:xnor` | s = t |
+| `:erase` | t and not s | `:not_only_target` | s or not t |
+| `:only_source` | s and not t | `:not_only_source` | t or not s |
+
+## The demo
+src/demo is a departure board with made-up flights, airline icons, blinking gates and a scrolling notice.
+
+    stet build src/demo/main.stet -o tmp/demo
+    tmp/demo play 400                 # animates it, in a terminal of at least 120 by 25
+    tmp/demo pbm 34 > tmp/board.pbm   # a picture of the large board
+    tmp/demo bench 50000
+
+The large board has 332,160 dots and lists 128 flights, and every letter is drawn again in every frame. 50,000 frames take about 3 seconds on one core of an AMD EPYC. One blit of a whole board takes about a microsecond.
+
+Words are stored in upright strips, 64 dots wide, and not in rows. The shift and the edge mask are then the same all the way down a strip, so even a single letter is drawn with vector instructions. raster/bitmap.stet describes the layout, and raster/strip.stet has the inner loops.
+
+## What's proved, and what's tested
+Proved:
+- `blit`, `blit_within`, `draw`, `draw_clipped`, `fill`, `scroll`, `tile`, `set` and the two calls that draw text never allocate or panic, whatever position or rectangle they're given. Those that loop always finish. Composing a frame of the demo never allocates.
+- Along each axis, clipping keeps exactly the dots that were asked for and lie in both bitmaps.
+- On one word, each operation follows its truth table in the bits of the mask, and leaves the other bits alone. An edge mask has exactly the bits between its two ends, and a funnel shift by 1 to 63 joins two words correctly. Choosing those ends, words and shifts is only tested.
+
+Only tested:
+- That those parts add up to the right picture: a blit is the same as working one dot at a time, dots outside the clipped rectangle never change, and an overlapping copy behaves as though its source had been set aside. Tests compare them with a plain version, for every operation, shift and direction, and on generated rectangles. A script does so for the optimized build, on bitmaps as large as a board.
+- What filling, scrolling, tiling and text draw, and the speed.
+
+Checked at run time: `word` panics if it's asked for a word that the bitmap doesn't have, and so does making a bitmap that is too large to address.
