@@ -15,3 +15,6 @@ esac
 test "$("$PROGRAM" show 0 | wc -l)" -eq 24
 test "$("$PROGRAM" play 3 | wc -l)" -eq 72
 test "$("$PROGRAM" pbm 0 | wc -l)" -eq 348
+
+# The total comes from the first version of the package, which drew one glyph or tile at a time.
+test "$(timeout 30 "$PROGRAM" load 3000)" = "72298633 flips"

@@ -1,6 +1,7 @@
 import cli
 import flipdot { Bitmap }
 import ./board { Board }
+import ./load
 import ./self_check
 
 // A simulated flip-dot departure board.
@@ -11,6 +12,7 @@ type Command =
   | play(frames: Size)   // animate the small board there, at 20 frames a second
   | pbm(frame: Size)     // print a frame of the large board as a PBM picture
   | bench(frames: Size)  // time that many frames of the large board
+  | load(frames: Size)   // time that many frames of a board that uses every kind of drawing
   | check(rounds: Size)  // compare random blits with working one dot at a time
 
 Demo is cli.Cli { command as "COMMAND" }
@@ -22,6 +24,7 @@ fn main() -> u8 {
     :play(frames) => play(frames)
     :pbm(frame) => Console.print(pbm(snapshot(Board.large(), frame)))
     :bench(frames) => bench(frames)
+    :load(frames) => time_load(frames)
     :check(rounds) => return check(rounds)
   }
 
@@ -58,6 +61,12 @@ fn bench(frames: Size) {
   elapsed = Clock.monotonic() - start
   dots = previous.width * previous.height
   Console.print("{frames} frames of {dots} dots in {elapsed.ms()} ms, with {flips} flips")
+}
+
+fn time_load(frames: Size) {
+  start = Clock.monotonic()
+  Console.print("{load.count_flips(frames)} flips")
+  Log.line("{frames} frames in {(Clock.monotonic() - start).ms()} ms")
 }
 
 fn check(rounds: Size) -> u8 {

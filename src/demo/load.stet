@@ -1,0 +1,136 @@
+// The load that the package is tuned on: a busy board of 960 by 346 dots, which uses every kind of
+// drawing in every frame.
+
+import flipdot { Bitmap, Font, Op, Rect, classic_font }
+import ./flights { Airline, Flight, Status, timetable }
+
+const width = 960
+const height = 346
+const panels = 4
+const rows = 30
+const panel_width = width / panels
+const row_height = 10
+const heading_height = 22
+const first_row = heading_height + 2
+
+const frames_per_flight = 150
+const frames_per_blink = 8
+
+// Most have accents, and some are too long for their column.
+const cities: List<Text> = [
+  "Amsterdam",
+  "Bogotá",
+  "São Tomé",
+  "Düsseldorf",
+  "Oslo",
+  "Málaga",
+  "Montréal",
+  "Jyväskylä",
+  "Reykjavík",
+  "São Paulo",
+  "Zürich",
+  "Cairo",
+  "Asunción",
+  "Mönchengladbach",
+  "A Coruña",
+  "Tokyo",
+  "San José",
+  "Santiago de Querétaro",
+  "Malmö",
+]
+
+const notice = "Keep your bags with you at all times  ***  Gates close ten minutes before each flight departs  ***  "
+
+type Listing { flight: Flight, time: Text, status: Status }
+
+type Scene {
+  font: Font,
+  large_font: Font,
+  icons: List<Bitmap>,
+  listings: List<Listing>,
+  dimmer: Bitmap,
+  logo: Bitmap,
+  notice: Bitmap,
+}
+
+fn Scene.new() -> Scene {
+  font = classic_font()
+  Scene {
+    large_font: font.scaled(2),
+    icons: Airline.all.map(airline => airline.icon()),
+    listings: listings(),
+    dimmer: Bitmap.parse("#.\n.#") catch e { panic("the pattern is damaged: {e}") },
+    logo: logo(),
+    notice: font.render(notice),
+    font,
+  }
+}
+
+fn listings() -> List<Listing> {
+  flights = timetable()
+  List.filled_by(flights.size, i => Listing {
+    flight: Flight { ..flights[i], city: cities[i * 7 % cities.size] },
+    time: "{(flights[i].minute / 60).zero_pad(2)}:{(flights[i].minute % 60).zero_pad(2)}",
+    status: Status.all[i * i % 7 % 4],
+  })
+}
+
+// Rings, in an oval.
+fn logo() -> Bitmap {
+  var logo = Bitmap(200, 100)
+  for y in 0..100 {
+    for x in 0..200 {
+      distance = ((x - 100) * (x - 100) + 4 * (y - 50) * (y - 50)).isqrt()
+      logo.set(x, y, distance < 100 and distance / 10 % 2 == 1)
+    }
+  }
+
+  logo
+}
+
+fn row_area(place: Size) -> Rect {
+  Rect(place / rows * panel_width, first_row + place % rows * row_height, panel_width, row_height)
+}
+
+fn Scene.compose(self, edit board: Bitmap, frame: Size) {
+  board.fill(board.bounds(), :clear)
+  @large_font.draw(edit board, "Departures - Terminal 2", 4, 3)
+  board.fill(Rect(0, 0, width, heading_height), :invert)
+
+  first = frame / frames_per_flight % (@listings.size - panels * rows)
+  for place in 0..panels * rows {
+    Rect { x, y, .. } = row_area(place)
+    Listing { flight, time, status } = @listings[first + place]
+    is_canceled = place % 20 == 13
+    board.draw(@icons[Int(flight.airline)], x + 3, y + 1)
+    @font.draw(edit board, flight.number, x + 16, y + 1)
+    @font.draw(edit board, time, x + 51, y + 1)
+    @font.draw_clipped(edit board, flight.city, Rect(x + 83, y, 70, row_height), x + 83, y + 1)
+    @font.draw(edit board, flight.gate, x + 158, y + 1)
+    @font.draw(edit board, if is_canceled { "Canceled" } else { status.label }, x + 182, y + 1)
+    if is_canceled { board.tile(@dimmer, row_area(place), 0, 0, :mask) }
+    if place < 4 and frame / frames_per_blink % 2 == 0 {
+      board.fill(Rect(x + 156, y, 21, row_height - 1), :invert)
+    }
+  }
+
+  board.scroll(row_area(37), frame % panel_width, 0)
+  last_panel = Rect(width - panel_width, first_row, panel_width, rows * row_height)
+  board.scroll(last_panel, 0, -1 - frame % row_height)
+  board.draw(@logo, frame * 3 % (width - 200), frame % (height - 100), Op.all[frame % 16])
+  board.tile(@notice, Rect(0, height - 12, width, @notice.height), -frame, height - 12)
+}
+
+// Composes that many frames, and returns how many dots a real board would have flipped.
+pub fn count_flips(frames: Size) -> Int {
+  scene = Scene()
+  var board = Bitmap(width, height), previous = Bitmap(width, height), flips = 0
+  for frame in 0..frames {
+    scene.compose(edit board, frame)
+    previous.draw(board, 0, 0, :xor)
+    flips += previous.count_lit()
+    previous.draw(board, 0, 0)
+  }
+
+  flips
+}
