@@ -9,11 +9,11 @@
 // All the way down a strip, a blit has the same shift and the same edge mask. So its inner loop has
 // no special first or last word, and runs on vectors even for something as narrow as a letter.
 
-part blit, scroll
+part band, blit, scroll
 
 import ./op { Mixer, Op }
 import ./rect { Rect, Span, clip }
-import ./strip { Feed, combine, combine_within, end_strip, first_strip, word_size }
+import ./strip { Feed, Shift, combine, combine_within, end_strip, first_strip, word_size }
 
 // The bits past the right edge are always 0, so two bitmaps are equal when their dots are.
 pub type Bitmap { pub readonly width: Size, pub readonly height: Size, words: List<u64> }

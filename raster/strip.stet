@@ -38,6 +38,14 @@ inline fn mask_of(first: Shift, last: Shift) -> u64 {
   (u64.max_value() <<% first) & (u64.max_value() >> (word_size - 1 - last))
 }
 
+// Returns a word whose lowest `count` bits are set.
+pub inline fn bits_below(count: Int) -> u64 {
+  require 0 <= count <= word_size
+  claim every i in 0..64 { bit(result, i) == (i < count) }
+
+  if count == word_size { u64.max_value() } else { (u64(1) << count) - 1 }
+}
+
 // Returns the 64 dots that start `shift` dots into the left word and run on into the right one.
 // Given one word twice, it rotates it. With no shift, a Feed always gives one word twice, which
 // saves a test here for the shift by 64 that processors don't have.

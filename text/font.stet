@@ -1,19 +1,22 @@
-// Text, drawn with one blit for each character.
+// Fonts, and lines of text.
 
-import ../raster/bitmap { Bitmap }
+import ../raster/bitmap { Bitmap, band_height }
 import ../raster/op { Op }
-import ../raster/rect { Rect }
-
-const ascii_size = 128
+import ../raster/rect { Rect, Span }
+import ./alphabet { Alphabet, ascii_size, missing_number }
+import ./stencil { Stencil, draw_band, max_stencil_width }
 
 // Glyphs are drawn edge to edge, so each includes the gap that follows it. A line of text is then a
 // solid rectangle, and an operation such as :negative leaves no stripes in it.
 pub type Font {
   pub readonly height: Size,
-  ascii: List<Bitmap>,  // Indexed by the character, which is much quicker than the Map.
-  others: Map<Char, Bitmap>,
-  missing: Bitmap,
-} where ascii.size == ascii_size
+  alphabet: Alphabet,
+  glyphs: List<Bitmap>,  // Indexed by the alphabet's numbers, as each band is.
+  // From the top down. It's empty if a glyph is too wide for a stencil.
+  bands: List<List<Stencil>>,
+}
+  claim @glyphs.size == @alphabet.size
+  claim every i in 0..@bands.size { @bands[i].size == @alphabet.size }
 
 pub data WrongHeight { character: Char }
 
@@ -25,28 +28,31 @@ WrongHeight is Shown {
 
 // `missing` is drawn for any character that has no glyph, and sets the height that all must have.
 pub fn Font.new(glyphs: Map<Char, Bitmap>, missing: Bitmap) -> Font fails WrongHeight {
-  var font = Font {
-    height: missing.height,
-    ascii: List.filled(ascii_size, missing),
-    others: Map(),
-    missing,
-  }
-
+  var alphabet = Alphabet(), numbered = List.filled(missing_number + 1, missing)
   for character, glyph in glyphs {
-    if glyph.height != font.height { fail WrongHeight { character } }
+    if glyph.height != missing.height { fail WrongHeight { character } }
     if Int(character) < ascii_size {
-      font.ascii[Int(character)] = glyph
+      numbered[Int(character)] = glyph
     } else {
-      font.others[character] = glyph
+      alphabet.add(character)
+      numbered.push(glyph)
     }
   }
 
-  font
+  font_of(alphabet, numbered)
+}
+
+fn font_of(take alphabet: Alphabet, take glyphs: List<Bitmap>) -> Font {
+  height = glyphs[missing_number].height
+  is_narrow = glyphs.all(glyph => glyph.width <= max_stencil_width)
+  band_count = if is_narrow { height.ceil_div(band_height) } else { 0 }
+  bands =
+    List.filled_by(band_count, band => glyphs.map(glyph => Stencil(glyph, band * band_height)))
+  Font { height, alphabet, glyphs, bands }
 }
 
 pub fn Font.glyph(self, character: Char) -> read Bitmap {
-  if Int(character) < ascii_size { return @ascii[Int(character)] }
-  @others.get(character) else @missing
+  @glyphs[@alphabet.number_of(Int(character))]
 }
 
 // Returns how many dots wide the text is, with the gap after its last character.
@@ -61,14 +67,14 @@ pub fn Font.width_of(self, text: Str) -> Size {
 // Draws one line of text, with its top left corner at (x, y).
 pub fn Font.draw(self, edit target: Bitmap, text: Str, x: Int, y: Int, op: Op = :paint) {
   claim never allocates
-  claim never panics
+  tested claim never panics
   claim terminates
 
   @draw_clipped(edit target, text, target.bounds(), x, y, op)
 }
 
 // Like `draw`, but changes nothing outside the window.
-pub fn Font.draw_clipped(
+pub simd fn Font.draw_clipped(
   self,
   edit target: Bitmap,
   text: Str,
@@ -78,24 +84,31 @@ pub fn Font.draw_clipped(
   op: Op = :paint,
 ) {
   claim never allocates
-  claim never panics
+  tested claim never panics
   claim terminates
 
-  visible = window.intersection(target.bounds())
-  if visible.is_empty() { return }
-  right = visible.x + visible.width
-  are_rows_visible = visible.y <= y <= visible.y + visible.height - @height
-  var pen = x
-  for character in text.chars {
-    if pen >= right { return }
-    glyph = @glyph(character)
-    if are_rows_visible and visible.x <= pen <= right - glyph.width {
-      target.draw(glyph, pen, y, op)
-    } else {
-      target.draw_clipped(glyph, visible, pen, y, op)
-    }
+  shown = window.intersection(target.bounds()).intersection(Rect(0, y, target.width, @height))
+  if shown.is_empty() { return }
+  right = shown.x + shown.width
 
-    pen += glyph.width
+  // Glyphs are blitted singly until they're past the window's left edge, or if they have no
+  // stencils.
+  var pen = x, at: Size = 0
+  while at < text.size and pen < right and (pen < shown.x or @bands.is_empty()) {
+    (number, next) = @alphabet.read(text, at)
+    glyph = @glyphs[number]
+    if pen + glyph.width > shown.x { target.draw_clipped(glyph, shown, pen, y, op) }
+    (pen, at) = (pen + glyph.width, next)
+  }
+
+  if at >= text.size or pen >= right { return }
+  for band, stencils in @bands {
+    top = y + band * band_height
+    first = max(top, shown.y)
+    end = min(top + band_height, shown.y + shown.height)
+    if first >= end { continue }
+    rows = Span { from: first - top, to: first, length: end - first }
+    draw_band(edit target, stencils, @alphabet, text.bytes[at..], pen, right, rows, op)
   }
 }
 
@@ -109,8 +122,5 @@ pub fn Font.render(self, text: Str) -> Bitmap {
 
 // Returns the font with each dot made a square of `factor` dots a side.
 pub fn Font.scaled(self, factor: Size) -> Font {
-  missing = @missing.scaled(factor)
-  var others = Map<Char, Bitmap>()
-  for character, glyph in @others { others[character] = glyph.scaled(factor) }
-  Font { height: missing.height, ascii: @ascii.map(glyph => glyph.scaled(factor)), others, missing }
+  font_of(@alphabet, @glyphs.map(glyph => glyph.scaled(factor)))
 }

@@ -1,0 +1,116 @@
+import flipdot { Bitmap, Font, Op, Rect }
+import sim
+import ./model { Dots, Height, Width, extremes, is_in, near, noise }
+
+// The plain version of a font: its glyphs in a Map, drawn one dot at a time.
+data PlainFont { glyphs: Map<Char, Dots>, missing: Dots }
+
+fn PlainFont.font(self) -> Font {
+  Font(
+    Map.of_pairs(@glyphs.map((character, dots) => (character, dots.bitmap()))),
+    @missing.bitmap(),
+  )
+}
+
+fn PlainFont.draw(self, dots: Dots, text: Str, window: Rect, x: Int, y: Int, op: Op) -> Bitmap {
+  var bitmap = dots.bitmap(), pen = i128(x)
+  for character in text.chars {
+    glyph = @glyphs.get(character) else @missing
+    for i, is_lit in glyph.lit {
+      (column, row) = (pen + i % glyph.width, i128(y) + i / glyph.width)
+      if is_in(window, column, row) and dots.at(column, row) is some(was_lit) {
+        bitmap.set(Int(column), Int(row), op.apply(is_lit, was_lit))
+      }
+    }
+
+    pen += glyph.width
+  }
+
+  bitmap
+}
+
+// Characters of each length in UTF-8. Some of them end in the same byte, as é, ©, ũ and 旉 do.
+const known = "\u{0}AIW\u{7f}\u{80}©ÀéÿĀũЖ\u{7ff}\u{800}日😀"
+const unknown = "?\nªèĩЯ旉😁\u{10ffff}"
+
+// The first glyph has no width, and the second is the widest.
+fn plain_font(widest: Size, height: Size) -> PlainFont {
+  var glyphs = Map<Char, Dots>()
+  for i, character in known.char_list() {
+    glyphs[character] = noise(i * widest % (widest + 1), height, i)
+  }
+
+  PlainFont { glyphs, missing: noise(min(widest, 3), height, 99) }
+}
+
+// Checks the text in the window, and with none.
+fn check_text(
+  plain: PlainFont,
+  font: Font,
+  dots: Dots,
+  text: Str,
+  window: Rect,
+  x: Int,
+  y: Int,
+  op: Op,
+) {
+  var clipped = dots.bitmap()
+  var whole = copy clipped
+  font.draw_clipped(edit clipped, text, window, x, y, op)
+  expect clipped == plain.draw(dots, text, window, x, y, op)
+  font.draw(edit whole, text, x, y, op)
+  expect whole == plain.draw(dots, text, whole.bounds(), x, y, op)
+}
+
+fn any_text(characters: Str, size: Size) -> Text {
+  choices = characters.char_list()
+  var text = ""
+  for _ in 0..size { text.push_char(sim.one_of(choices)) }
+  text
+}
+
+test "text matches the plain version" (size: (Width, Height), op: Op, seed: u8) {
+  plain = plain_font(Sim.below(36), Sim.below(21))
+  dots = noise(size.0, size.1, seed)
+  text = any_text(known + unknown, Sim.below(30))
+  (x, y) = (near(dots.width) - Sim.below(40), near(dots.height))
+  check_text(plain, plain.font(), dots, text, dots.any_area(), x, y, op)
+}
+
+test "every operation, in fonts on either side of a band's height and a stencil's width" {
+  (widest, height) = each((6, 1), (6, 8), (32, 9), (33, 9), (6, 10), (70, 18), (12, 18))
+  plain = plain_font(widest, height)
+  (font, dots) = (plain.font(), noise(150, 20, 1))
+  for op in Op.all {
+    check_text(plain, font, dots, known + unknown, Rect(9, 2, 125, 15), 3, 1, op)
+  }
+}
+
+test "a line may start at any shift, and be cut at any dot" {
+  plain = plain_font(each(7, 32), 2)
+  (font, dots) = (plain.font(), noise(140, 2, 1))
+  for x in 0..66 {
+    check_text(plain, font, dots, "AIéWAЖAI", dots.bitmap().bounds(), x, 0, :negative)
+    check_text(plain, font, dots, "AIéWAЖAI", Rect(x, 0, x, 2), 40, 0, :negative)
+  }
+}
+
+test "text and its window may be anywhere" {
+  plain = plain_font(6, 9)
+  (font, dots) = (plain.font(), noise(20, 10, 1))
+  (at, origin) = (each(extremes), each(extremes))
+  for length in extremes {
+    check_text(plain, font, dots, "AéW", Rect(at, 0, length, 10), origin, 0, :paint)
+    check_text(plain, font, dots, "AéW", Rect(0, at, 20, length), 0, origin, :paint)
+  }
+}
+
+test "each character has its own glyph and width" {
+  plain = plain_font(20, 2)
+  font = plain.font()
+  for character in (known + unknown).chars {
+    glyph = plain.glyphs.get(character) else plain.missing
+    expect font.glyph(character) == glyph.bitmap()
+    expect font.width_of("{character}") == glyph.width
+  }
+}

@@ -1,0 +1,63 @@
+// Numbers a font's characters, so that their glyphs can be kept in plain lists.
+
+pub const ascii_size = 128
+
+// An ASCII character's number is its code. The next number stands for every character that the font
+// lacks, and the font's other characters follow.
+pub const missing_number = ascii_size
+
+const page_size = 64
+
+// Unicode is cut into pages, and only those that the font uses have a place in `numbers`. The rest
+// share its first page, where every character is missing.
+pub type Alphabet { pub readonly size: Size, page_starts: List<u32>, numbers: List<u32> }
+  claim @size > missing_number, @numbers.size >= page_size
+  claim every i in 0..@page_starts.size { @page_starts[i] + page_size <= @numbers.size }
+  claim every i in 0..@numbers.size { @numbers[i] < @size }
+
+pub fn Alphabet.new() -> Alphabet {
+  Alphabet {
+    size: missing_number + 1,
+    page_starts: [],
+    numbers: List.filled(page_size, u32(missing_number)),
+  }
+}
+
+// Gives the next number to a character.
+pub fn Alphabet.add(edit self, character: Char) {
+  require Int(character) >= ascii_size
+
+  page = Int(character) / page_size
+  @page_starts.grow_to(page + 1, 0)
+  if @page_starts[page] == 0 {
+    @page_starts[page] = u32(@numbers.size)
+    @numbers.grow_by(page_size, missing_number)
+  }
+
+  @numbers[@page_starts[page] + Int(character) % page_size] = u32(@size)
+  @size += 1
+}
+
+pub inline fn Alphabet.number_of(self, code: Size) -> Size {
+  claim result < @size
+
+  if code < ascii_size { return code }
+  start = @page_starts.get(code / page_size) else return missing_number
+  @numbers[start + code % page_size]
+}
+
+// Returns the number of the UTF-8 character that starts at this byte, and where the next starts.
+// Unlike a loop over a text's `chars`, it makes no call, which would spill a caller's vectors.
+pub inline fn Alphabet.read(self, text: [u8], at: Size) -> (Size, Size) {
+  require at < text.size
+  claim result.0 < @size, at < result.1 <= text.size
+
+  lead = Int(text[at])
+  if lead < ascii_size { return (lead, at + 1) }
+  if 0xc2 <= lead < 0xe0 and at + 1 < text.size {
+    return (@number_of((lead & 0x1f) * 64 + Int(text[at + 1] & 0x3f)), at + 2)
+  }
+
+  (character, size) = text.decode_char(at) else return (missing_number, at + 1)
+  (@number_of(Int(character)), at + size)
+}

@@ -1,0 +1,78 @@
+// Draws text one band of rows at a time. Its glyphs are gathered in registers, so each word of the
+// target is written once, however many letters it holds.
+
+import hint
+import ../raster/bitmap { Band, Bitmap, band_height }
+import ../raster/op { Mixer, Op }
+import ../raster/rect { Span }
+import ../raster/strip { Shift, bits_below, word_size }
+import ./alphabet { Alphabet, ascii_size }
+
+// A glyph that's any wider has so many dots that a blit of its own costs little more.
+pub const max_stencil_width = 32
+
+// One band of a glyph. Any rows below the glyph's last are dark.
+pub data Stencil { rows: [u32; 8], last_row: u32, width: u32 } where width <= max_stencil_width
+
+pub fn Stencil.new(glyph: Bitmap, top: Size) -> Stencil {
+  require glyph.width <= max_stencil_width
+
+  var rows = [u32(0); 8]
+  for k in 0..8 { rows[k] = row_of(glyph, top + k) }
+  Stencil { rows, last_row: row_of(glyph, top + 8), width: u32(glyph.width) }
+}
+
+fn row_of(glyph: Bitmap, y: Int) -> u32 {
+  if glyph.has(0, y) { u32(glyph.word(0, y)) } else { 0 }
+}
+
+pub inline fn Stencil.band(self) -> Band {
+  var rows = [u64(0); 8]
+  for k in 0..8 { rows[k] = @rows[k] }
+  Band { rows, last_row: @last_row }
+}
+
+// Draws one band of a line of text, from x up to `right`. `stencils` has that band of each of the
+// alphabet's glyphs.
+pub inline fn draw_band(
+  edit target: Bitmap,
+  stencils: [Stencil],
+  alphabet: Alphabet,
+  text: [u8],
+  x: Size,
+  right: Size,
+  rows: Span,
+  op: Op,
+) {
+  require stencils.size == alphabet.size, stencils.size > ascii_size, x < right <= target.width
+  require rows.from + rows.length <= band_height, rows.to + rows.length <= target.height
+
+  // The band lines up with one strip of the target, and `pen` and `limit` count from its edge.
+  var band = Band.dark(), strip: Size = x / word_size, pen: Size = x % word_size, at: Size = 0
+  var limit = min(right - strip * word_size, word_size), mask = ~bits_below(pen)
+  while at < text.size {
+    var number = Int(text[at])
+    if number < ascii_size {
+      at += 1
+    } else {
+      hint.cold_path()
+      (number, at) = alphabet.read(text, at)
+    }
+
+    stencil = stencils[number]
+    band = band.union(stencil.band().moved_right(pen))
+    pen += Int(stencil.width)
+    if pen >= limit {
+      if right - strip * word_size <= word_size { break }
+
+      // The rest of this glyph starts the next strip.
+      band.mix(edit target, strip, rows, Mixer(op, mask))
+      (strip, pen, mask) = (strip + 1, pen - word_size, u64.max_value())
+      band = stencil.band().moved_left(Int(stencil.width) - pen)
+      limit = min(right - strip * word_size, word_size)
+      if pen >= limit { break }
+    }
+  }
+
+  band.mix(edit target, strip, rows, Mixer(op, mask & bits_below(min(pen, limit))))
+}
