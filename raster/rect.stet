@@ -19,10 +19,22 @@ pub inline fn Rect.intersection(self, other: Rect) -> Rect {
     result.covers(x, y) == (@covers(x, y) and other.covers(x, y))
   }
 
-  (x, y) = (max(@x, other.x), max(@y, other.y))
-  width = min(i128(@x) + @width, i128(other.x) + other.width) - x
-  height = min(i128(@y) + @height, i128(other.y) + other.height) - y
-  Rect { x, y, width: Int(max(width, 0)), height: Int(max(height, 0)) }
+  Rect {
+    x: max(@x, other.x),
+    y: max(@y, other.y),
+    width: overlap(@x, @width, other.x, other.width),
+    height: overlap(@y, @height, other.y, other.height),
+  }
+}
+
+// Returns how many dots two runs along one axis have in common.
+inline fn overlap(a: Int, a_length: Int, b: Int, b_length: Int) -> Int {
+  // If the distance between their starts doesn't fit in an Int, neither run is that long.
+  start = max(a, b)
+  into_a = start.checked_sub(a) else return 0
+  into_b = start.checked_sub(b) else return 0
+  if into_a >= a_length or into_b >= b_length { return 0 }
+  min(a_length - into_a, b_length - into_b)
 }
 
 // What's left of a blit along one axis: `length` dots go from `from` in the source to `to` in the

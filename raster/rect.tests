@@ -21,3 +21,18 @@ test "an intersection is what both rectangles cover" {
   expect Rect(0, 0, 5, 5).intersection(Rect(3, -2, 9, 4)) == Rect(3, 0, 2, 2)
   expect Rect(0, 0, 5, 5).intersection(Rect(5, 0, 5, 5)).is_empty()
 }
+
+test "an intersection is the same as one that's worked out in 128 bits" {
+  numbers = [Int.min_value(), 3 - Int.max_value(), -1, 0, 2, 65, Int.max_value()]
+  (a, b) = (each(numbers), each(numbers))
+  for a_length in numbers {
+    for b_length in numbers {
+      start = max(a, b)
+      length = Int(max(min(i128(a) + a_length, i128(b) + b_length) - start, 0))
+      expect Rect(a, 0, a_length, 1).intersection(Rect(b, 0, b_length, 1))
+        == Rect(start, 0, length, 1)
+      expect Rect(0, a, 1, a_length).intersection(Rect(0, b, 1, b_length))
+        == Rect(0, start, 1, length)
+    }
+  }
+}
