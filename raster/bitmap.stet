@@ -13,7 +13,9 @@ part band, blit, scroll
 
 import ./op { Mixer, Op }
 import ./rect { Rect, Span, clip }
-import ./strip { Feed, Shift, combine, combine_within, end_strip, first_strip, word_size }
+import ./strip {
+  Feed, Runs, Shift, combine, combine_aligned, combine_within, end_strip, first_strip, word_size,
+}
 
 // The bits past the right edge are always 0, so two bitmaps are equal when their dots are.
 pub type Bitmap { pub readonly width: Size, pub readonly height: Size, words: List<u64> }

@@ -12,13 +12,25 @@ pub simd fn Bitmap.blit(edit self, source: Bitmap, from: Rect, x: Int, y: Int, o
 
   columns = clip(from.x, x, from.width, source.width, @width) else return
   rows = clip(from.y, y, from.height, source.height, @height) else return
-  for strip in first_strip(columns)..end_strip(columns) {
+  var first = first_strip(columns)
+  if columns.from == 0 and @is_from_start(columns, rows) and source.height == @height {
+    first = columns.length / word_size
+    combine_aligned(edit @words[..first * @height], source.words[..first * @height], op)
+  }
+
+  for strip in first..end_strip(columns) {
     feed = Feed(columns, strip)
     left = source.words[feed.left * source.height + rows.from..][..rows.length]
     right = source.words[feed.right * source.height + rows.from..][..rows.length]
     edit target = @words[strip * @height + rows.to..][..rows.length]
     combine(edit target, left, right, feed.shift, Mixer(op, feed.mask))
   }
+}
+
+// Returns whether the dots start at the left edge and take up the whole height. All their strips
+// but a ragged last one are then a single run of words, which is how most whole frames are handled.
+inline fn Bitmap.is_from_start(self, columns: Span, rows: Span) -> Bool {
+  columns.to == 0 and rows.length == @height
 }
 
 // Like `blit`, with this bitmap as its own source. The two rectangles may overlap, and the result
@@ -36,16 +48,18 @@ pub simd fn Bitmap.blit_within(edit self, from: Rect, x: Int, y: Int, op: Op) {
     // Dots that move right come from this strip or those to its left, so those are written later.
     strip = if columns.to > columns.from { end - 1 - done } else { first + done }
     feed = Feed(columns, strip)
-    combine_within(
-      edit @words,
+    runs = Runs {
       target: strip * @height + rows.to,
       left: feed.left * @height + rows.from,
       right: feed.right * @height + rows.from,
       count: rows.length,
-      is_moving_down: rows.to > rows.from,
-      shift: feed.shift,
-      mixer: Mixer(op, feed.mask),
-    )
+    }
+
+    if op == :replace and feed.shift == 0 and feed.mask == u64.max_value() {
+      @words.copy_items(runs.left, runs.target, runs.count)
+    } else {
+      combine_within(edit @words, runs, rows.to > rows.from, feed.shift, Mixer(op, feed.mask))
+    }
   }
 }
 
@@ -85,7 +99,13 @@ pub simd fn Bitmap.fill(edit self, area: Rect, op: Op) {
 
   columns = clip(area.x, area.x, area.width, @width, @width) else return
   rows = clip(area.y, area.y, area.height, @height, @height) else return
-  for strip in first_strip(columns)..end_strip(columns) {
+  var first = first_strip(columns)
+  if op == :clear and @is_from_start(columns, rows) {
+    first = columns.length / word_size
+    @words[..first * @height].fill(0)
+  }
+
+  for strip in first..end_strip(columns) {
     mixer = Mixer(op, Feed(columns, strip).mask)
     for edit word in @words[strip * @height + rows.to..][..rows.length] {
       word = mixer.mix(u64.max_value(), word)

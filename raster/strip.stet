@@ -1,6 +1,7 @@
 // The blitter's inner loops, each of which works down one strip of the target.
 
-import ./op { Mixer, bit }
+import hint
+import ./op { Mixer, Op, bit }
 import ./rect { Span }
 
 pub const word_size = 64
@@ -26,8 +27,8 @@ pub inline fn Feed.new(columns: Span, strip: Size) -> Feed {
   distance = columns.from - columns.to
   Feed {
     mask: mask_of(first - edge, last - edge),
-    left: (first + distance) / word_size,
-    right: (last + distance) / word_size,
+    left: Size(first + distance) / word_size,
+    right: Size(last + distance) / word_size,
     shift: distance & (word_size - 1),
   }
 }
@@ -60,69 +61,176 @@ inline fn funnel(left: u64, right: u64, shift: Shift) -> u64 {
   (left >> shift) | (right <<% (-shift & (word_size - 1)))
 }
 
+// Rows are combined in blocks of eight, which is one vector, or two without AVX-512. Those that are
+// left over aren't done singly. The last block overlaps the one before it instead, and is worked
+// out before anything is written, so the rows that they share get the same answer twice.
+//
+// A short run needs no loop at all, just a block of a suitable size at each end. The loops for tall
+// runs are kept out of line, because the compiler is surer to give a small function AVX-512.
+const block_size = 8
+const max_short_run = 2 * block_size
+
 // Combines rows of two source strips into the same number of rows of a target strip.
 pub inline fn combine(edit target: [u64], left: [u64], right: [u64], shift: Shift, mixer: Mixer) {
   require left.size == target.size, right.size == target.size
 
-  for y in 0..target.size {
-    target[y] = mixer.mix(funnel(left[y], right[y], shift), target[y])
+  if target.size > max_short_run {
+    combine_tall(edit target, left, right, shift, mixer)
+  } else if target.size > 8 {
+    combine_ends<8>(edit target, left, right, shift, mixer)
+  } else if target.size >= 4 {
+    combine_ends<4>(edit target, left, right, shift, mixer)
+  } else if target.size >= 2 {
+    combine_ends<2>(edit target, left, right, shift, mixer)
+  } else if target.size == 1 {
+    store(edit target, 0, mixed<1>(target, left, right, shift, mixer))
   }
 }
 
-const block_size = 8
+inline fn combine_ends<n>(
+  edit target: [u64],
+  left: [u64],
+  right: [u64],
+  shift: Shift,
+  mixer: Mixer,
+) {
+  require left.size == target.size, right.size == target.size, n <= target.size <= 2 * n
 
-// Like `combine`, for runs of `count` rows that start at the given places in one list, and may
-// overlap. It works from the end that the rows are moving toward, so a word is always read before
-// it's overwritten.
+  last = target.size - n
+  last_block = mixed<n>(target[last..], left[last..], right[last..], shift, mixer)
+  store(edit target, 0, mixed<n>(target, left, right, shift, mixer))
+  store(edit target, last, last_block)
+}
+
+simd fn combine_tall(edit target: [u64], left: [u64], right: [u64], shift: Shift, mixer: Mixer) {
+  require left.size == target.size, right.size == target.size, target.size >= block_size
+
+  hint.no_inline()
+  last = target.size - block_size
+  last_block = mixed<block_size>(target[last..], left[last..], right[last..], shift, mixer)
+  var y: Size = 0
+  while y < last {
+    store(edit target, y, mixed<block_size>(target[y..], left[y..], right[y..], shift, mixer))
+    y += block_size
+  }
+
+  store(edit target, last, last_block)
+}
+
+// Like `combine`, for whole words that need no shift.
+pub simd fn combine_aligned(edit target: [u64], source: [u64], op: Op) {
+  require source.size == target.size
+
+  hint.no_inline()
+  if op == :replace { return target.copy_from(source) }
+  mixer = Mixer(op, u64.max_value())
+  var y: Size = 0
+  while y + block_size <= target.size {
+    store(edit target, y, mixed<block_size>(target[y..], source[y..], source[y..], 0, mixer))
+    y += block_size
+  }
+
+  for rest in y..target.size { target[rest] = mixer.mix(source[rest], target[rest]) }
+}
+
+// Where runs of `count` rows start, in the words of a bitmap that is its own source.
+pub data Runs { target: Size, left: Size, right: Size, count: Size }
+
+fn Runs.fit(self, size: Size) -> Bool {
+  @target + @count <= size and @left + @count <= size and @right + @count <= size
+}
+
+// Like `combine`, for runs that may overlap. A word is always read before it's overwritten: a short
+// run is read whole, and a tall one is worked from the end that its rows are moving toward.
 pub inline fn combine_within(
   edit words: [u64],
-  target: Size,
-  left: Size,
-  right: Size,
-  count: Size,
+  runs: Runs,
   is_moving_down: Bool,
   shift: Shift,
   mixer: Mixer,
 ) {
-  require target + count <= words.size, left + count <= words.size, right + count <= words.size
+  require runs.fit(words.size)
 
-  in_blocks = count - count % block_size
-  if is_moving_down {
-    for y in reverse in_blocks..count {
-      combine_block<1>(edit words, target + y, left + y, right + y, shift, mixer)
-    }
-
-    for block in reverse 0..count / block_size {
-      y = block * block_size
-      combine_block<block_size>(edit words, target + y, left + y, right + y, shift, mixer)
-    }
-  } else {
-    for block in 0..count / block_size {
-      y = block * block_size
-      combine_block<block_size>(edit words, target + y, left + y, right + y, shift, mixer)
-    }
-
-    for y in in_blocks..count {
-      combine_block<1>(edit words, target + y, left + y, right + y, shift, mixer)
-    }
+  if runs.count > max_short_run {
+    combine_tall_within(edit words, runs, is_moving_down, shift, mixer)
+  } else if runs.count > 8 {
+    combine_ends_within<8>(edit words, runs, shift, mixer)
+  } else if runs.count >= 4 {
+    combine_ends_within<4>(edit words, runs, shift, mixer)
+  } else if runs.count >= 2 {
+    combine_ends_within<2>(edit words, runs, shift, mixer)
+  } else if runs.count == 1 {
+    store(edit words, runs.target, runs.mixed<1>(words, 0, shift, mixer))
   }
 }
 
-// Reads all n rows into vector registers before it writes any, so they may overlap each other.
-inline fn combine_block<n>(
+inline fn combine_ends_within<n>(edit words: [u64], runs: Runs, shift: Shift, mixer: Mixer) {
+  require runs.fit(words.size), n <= runs.count <= 2 * n
+
+  last = runs.count - n
+  last_block = runs.mixed<n>(words, last, shift, mixer)
+  store(edit words, runs.target, runs.mixed<n>(words, 0, shift, mixer))
+  store(edit words, runs.target + last, last_block)
+}
+
+simd fn combine_tall_within(
   edit words: [u64],
-  target: Size,
-  left: Size,
-  right: Size,
+  runs: Runs,
+  is_moving_down: Bool,
   shift: Shift,
   mixer: Mixer,
 ) {
-  require target + n <= words.size, left + n <= words.size, right + n <= words.size
+  require runs.fit(words.size), runs.count >= block_size
+
+  hint.no_inline()
+  last = runs.count - block_size
+  if is_moving_down {
+    first_block = runs.mixed<block_size>(words, 0, shift, mixer)
+    var y = last
+    while y > 0 {
+      store(edit words, runs.target + y, runs.mixed<block_size>(words, y, shift, mixer))
+      y -= block_size
+    }
+
+    store(edit words, runs.target, first_block)
+  } else {
+    last_block = runs.mixed<block_size>(words, last, shift, mixer)
+    var y: Size = 0
+    while y < last {
+      store(edit words, runs.target + y, runs.mixed<block_size>(words, y, shift, mixer))
+      y += block_size
+    }
+
+    store(edit words, runs.target + last, last_block)
+  }
+}
+
+inline fn Runs.mixed<n>(self, words: [u64], y: Size, shift: Shift, mixer: Mixer) -> [u64; n] {
+  require @fit(words.size), y + n <= @count
+
+  mixed<n>(words[@target + y..], words[@left + y..], words[@right + y..], shift, mixer)
+}
+
+// Returns what the first n rows of the target become.
+inline fn mixed<n>(
+  target: [u64],
+  left: [u64],
+  right: [u64],
+  shift: Shift,
+  mixer: Mixer,
+) -> [u64; n] {
+  require n <= target.size, n <= left.size, n <= right.size
 
   var block = [u64(0); n]
   for k in 0..n {
-    block[k] = mixer.mix(funnel(words[left + k], words[right + k], shift), words[target + k])
+    block[k] = mixer.mix(funnel(left[k], right[k], shift), target[k])
   }
 
-  for k in 0..n { words[target + k] = block[k] }
+  block
+}
+
+inline fn store<n>(edit words: [u64], at: Size, block: [u64; n]) {
+  require at + n <= words.size
+
+  for k in 0..n { words[at + k] = block[k] }
 }

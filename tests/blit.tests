@@ -39,6 +39,30 @@ test "every shift, with edges at and around a word's" {
   }
 }
 
+test "every number of rows, since each has its own blocks" {
+  (target, source) = (noise(70, 27, 1), noise(70, 27, 2))
+  for height in 0..=25 {
+    check_blit(target, source, Rect(3, 2, 66, height), 1, 1, :xor)
+  }
+}
+
+test "whole frames, with and without a ragged edge" {
+  (target_width, source_width) = each((128, 128), (130, 130), (130, 200), (200, 130), (9, 9))
+  (target, source) = (noise(target_width, 7, 1), noise(source_width, each(7, 8), 2))
+  whole = Rect(0, 0, 200, 8)
+  for op in Op.all { check_blit(target, source, whole, 0, 0, op) }
+  check_blit(target, source, whole, 64, 0, :replace)
+  check_blit(target, source, Rect(64, 0, 200, 8), 0, 0, :replace)
+}
+
+test "a fill of the whole height clears just its own columns" {
+  dots = noise(200, 3, 1)
+  area = Rect(each(-1, 0, 1, 64), 0, each(63, 64, 130, 201), 3)
+  var bitmap = dots.bitmap()
+  bitmap.fill(area, :clear)
+  expect bitmap == dots.blit(dots, area, area.x, area.y, :clear).bitmap()
+}
+
 test "a rectangle may be anywhere, and of any size" {
   (from, to, length) = (each(extremes), each(extremes), each(extremes))
   check_blit(noise(70, 2, 1), noise(70, 2, 2), Rect(from, 0, length, 2), to, 0, :replace)

@@ -29,6 +29,18 @@ test "every direction, by less and more than a word or a block" {
   }
 }
 
+test "every number of rows, moving up or down" {
+  dots = noise(66, 28, 1)
+  down = each(-1, 1)
+  for height in 0..=25 {
+    check_within(dots, Rect(1, 1, 64, height), 2, 1 + down, :xor)
+  }
+}
+
+test "whole words that move without a shift" {
+  check_within(noise(260, 20, 1), Rect(64, 1, 130, 18), each(0, 64, 128), each(0, 1, 2), :replace)
+}
+
 test "every operation, on rectangles that overlap" {
   check_within(noise(140, 12, 1), Rect(2, 1, 135, 10), each(0, 5), each(0, 2), each(Op.all))
 }
