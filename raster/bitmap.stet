@@ -9,12 +9,13 @@
 // All the way down a strip, a blit has the same shift and the same edge mask. So its inner loop has
 // no special first or last word, and runs on vectors even for something as narrow as a letter.
 
-part band, blit, scroll
+part band, blit, scroll, tile
 
 import ./op { Mixer, Op }
 import ./rect { Rect, Span, clip }
 import ./strip {
-  Feed, Runs, Shift, combine, combine_aligned, combine_within, end_strip, first_strip, word_size,
+  Feed, Runs, Shift, combine, combine_aligned, combine_within, end_strip, first_strip, strip_mask,
+  word_size,
 }
 
 // The bits past the right edge are always 0, so two bitmaps are equal when their dots are.

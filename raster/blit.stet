@@ -106,7 +106,7 @@ pub simd fn Bitmap.fill(edit self, area: Rect, op: Op) {
   }
 
   for strip in first..end_strip(columns) {
-    mixer = Mixer(op, Feed(columns, strip).mask)
+    mixer = Mixer(op, strip_mask(columns, strip))
     for edit word in @words[strip * @height + rows.to..][..rows.length] {
       word = mixer.mix(u64.max_value(), word)
     }

@@ -26,11 +26,19 @@ pub inline fn Feed.new(columns: Span, strip: Size) -> Feed {
   last = min(columns.to + columns.length, edge + word_size) - 1
   distance = columns.from - columns.to
   Feed {
-    mask: mask_of(first - edge, last - edge),
+    mask: strip_mask(columns, strip),
     left: Size(first + distance) / word_size,
     right: Size(last + distance) / word_size,
     shift: distance & (word_size - 1),
   }
+}
+
+// Returns the bits of the strip that the columns cover.
+pub inline fn strip_mask(columns: Span, strip: Size) -> u64 {
+  require columns.length > 0, first_strip(columns) <= strip < end_strip(columns)
+
+  edge = strip * word_size
+  mask_of(max(columns.to - edge, 0), min(columns.to + columns.length - edge, word_size) - 1)
 }
 
 inline fn mask_of(first: Shift, last: Shift) -> u64 {

@@ -66,6 +66,14 @@ test "clipped and tiled drawing match plain versions" (
   check_tile(dots, source, dots.any_area(), near(dots.width), near(dots.height), op)
 }
 
+test "tiles of every width up to a word's, and just over" {
+  check_tile(noise(200, 3, 1), noise(each(1..=66), 2, 2), Rect(5, 0, 190, 3), each(0, -7), 1, :xor)
+}
+
+test "narrow tiles down a tall area" {
+  check_tile(noise(70, 75, 1), noise(3, each(1, 5, 32, 40), 2), Rect(2, 3, 66, 70), 1, 9, :xor)
+}
+
 test "a window or a tile may be anywhere" {
   (at, length, origin) = (each(extremes), each(extremes), each(extremes))
   check_clipped(noise(70, 2, 1), noise(7, 2, 2), Rect(at, 0, length, 2), origin, 0, :xor)
