@@ -28,6 +28,32 @@ pub inline fn Band.union(self, other: Band) -> Band {
   Band { rows, last_row: @last_row | other.last_row }
 }
 
+pub inline fn Band.masked(self, mask: u64) -> Band {
+  var rows = @rows
+  for k in 0..8 { rows[k] &= mask }
+  Band { rows, last_row: @last_row & mask }
+}
+
+// Lights the band's dots, with its top left corner at (x, y). It has none past its first `width`
+// columns.
+pub inline fn Band.paint(self, edit target: Bitmap, x: Size, y: Size, width: Shift) {
+  require x < target.width, x + width <= target.width, y + band_height <= target.height
+
+  (strip, shift) = (x / word_size, x % word_size)
+  @moved_right(shift).paint_strip(edit target, strip, y)
+  if shift + width > word_size {
+    @moved_left(word_size - shift).paint_strip(edit target, strip + 1, y)
+  }
+}
+
+inline fn Band.paint_strip(self, edit target: Bitmap, strip: Size, y: Size) {
+  require strip * word_size < target.width, y + band_height <= target.height
+
+  edit words = target.words[strip * target.height + y..][..band_height]
+  for k in 0..8 { words[k] |= @rows[k] }
+  words[8] |= @last_row
+}
+
 // Combines some of the band's rows into one strip of the target.
 pub inline fn Band.mix(self, edit target: Bitmap, strip: Size, rows: Span, mixer: Mixer) {
   require strip * word_size < target.width

@@ -95,6 +95,41 @@ test "a line may start at any shift, and be cut at any dot" {
   }
 }
 
+// Painting a short text in a low font has code of its own.
+test "a label matches the plain version" (size: (Width, Height), seed: u8) {
+  plain = plain_font(Sim.below(14), Sim.below(11))
+  (font, dots) = (plain.font(), noise(size.0, size.1, seed))
+  text = any_text(sim.one_of(["AIW?Àéèÿ", known + unknown]), Sim.below(12))
+  (x, y) = (near(dots.width), near(dots.height))
+  window = Rect(x + 1 - Sim.below(5), y + 1 - Sim.below(5), Sim.below(70), Sim.below(16))
+  check_text(plain, font, dots, text, window, x, y, :paint)
+}
+
+test "a label may start at any shift, and be cut at any dot" {
+  plain = plain_font(9, each(7, 9))
+  (font, dots) = (plain.font(), noise(100, 10, 1))
+  for x in -1..=100 {
+    check_text(plain, font, dots, "AéW?ÿ", Rect(50, 0, x - 50, 10), 50, 1, :paint)
+    check_text(plain, font, dots, "AéW?ÿ", Rect(0, 1, 200, 9), x, x % 3, :paint)
+  }
+}
+
+test "a text may be just narrow enough for a label, or just too wide" {
+  glyphs = Map.of_pairs([(Char('W'), noise(30, 9, 1)), (Char('I'), noise(1, 9, 2))])
+  plain = PlainFont { glyphs, missing: noise(0, 9, 3) }
+  text = each("WWII", "WWIII", "WWIIII", "WWIIIII", "©", "I©", "é")
+  check_text(
+    plain,
+    plain.font(),
+    noise(140, 9, 1),
+    text,
+    Rect(0, 0, 130, 9),
+    each(0, 63),
+    0,
+    :paint,
+  )
+}
+
 test "text and its window may be anywhere" {
   plain = plain_font(6, 9)
   (font, dots) = (plain.font(), noise(20, 10, 1))

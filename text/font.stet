@@ -4,6 +4,7 @@ import ../raster/bitmap { Bitmap, band_height }
 import ../raster/op { Op }
 import ../raster/rect { Rect, Span }
 import ./alphabet { Alphabet, ascii_size, missing_number }
+import ./label { Labels }
 import ./stencil { Stencil, draw_band, max_stencil_width }
 
 // Glyphs are drawn edge to edge, so each includes the gap that follows it. A line of text is then a
@@ -14,6 +15,7 @@ pub type Font {
   glyphs: List<Bitmap>,  // Indexed by the alphabet's numbers, as each band is.
   // From the top down. It's empty if a glyph is too wide for a stencil.
   bands: List<List<Stencil>>,
+  labels: Labels?,
 }
   claim @glyphs.size == @alphabet.size
   claim every i in 0..@bands.size { @bands[i].size == @alphabet.size }
@@ -48,7 +50,8 @@ fn font_of(take alphabet: Alphabet, take glyphs: List<Bitmap>) -> Font {
   band_count = if is_narrow { height.ceil_div(band_height) } else { 0 }
   bands =
     List.filled_by(band_count, band => glyphs.map(glyph => Stencil(glyph, band * band_height)))
-  Font { height, alphabet, glyphs, bands }
+  labels = if bands.size == 1 { Labels(bands[0], alphabet) } else { none }
+  Font { height, alphabet, glyphs, bands, labels }
 }
 
 pub fn Font.glyph(self, character: Char) -> read Bitmap {
@@ -70,11 +73,12 @@ pub fn Font.draw(self, edit target: Bitmap, text: Str, x: Int, y: Int, op: Op = 
   tested claim never panics
   claim terminates
 
-  @draw_clipped(edit target, text, target.bounds(), x, y, op)
+  if op == :paint and @paint_label(edit target, text, x, y) { return }
+  @draw_line(edit target, text, target.bounds(), x, y, op)
 }
 
 // Like `draw`, but changes nothing outside the window.
-pub simd fn Font.draw_clipped(
+pub fn Font.draw_clipped(
   self,
   edit target: Bitmap,
   text: Str,
@@ -87,6 +91,38 @@ pub simd fn Font.draw_clipped(
   tested claim never panics
   claim terminates
 
+  line = window.intersection(Rect(x, y, Int.max_value(), @height))
+  if op == :paint
+      and line.x == x
+      and line.width > 0
+      and line.height == @height
+      and @paint_clipped_label(edit target, text, x, y, line.width) {
+    return
+  }
+
+  @draw_line(edit target, text, window, x, y, op)
+}
+
+// These two differ only in that the first has no more arguments than fit in registers.
+simd fn Font.paint_label(self, edit target: Bitmap, text: Str, x: Int, y: Int) -> Bool {
+  @labels is some(labels) and labels.paint(edit target, text, x, y, Int.max_value())
+}
+
+simd fn Font.paint_clipped_label(
+  self,
+  edit target: Bitmap,
+  text: Str,
+  x: Int,
+  y: Int,
+  room: Int,
+) -> Bool {
+  require room > 0
+
+  @labels is some(labels) and labels.paint(edit target, text, x, y, room)
+}
+
+// Draws any text, in any font, under any operation.
+simd fn Font.draw_line(self, edit target: Bitmap, text: Str, window: Rect, x: Int, y: Int, op: Op) {
   shown = window.intersection(target.bounds()).intersection(Rect(0, y, target.width, @height))
   if shown.is_empty() { return }
   right = shown.x + shown.width

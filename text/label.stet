@@ -1,0 +1,88 @@
+// The quickest way to draw a label, which is a short text in a font that's one band high.
+//
+// A label is less than a word wide, so it's gathered from its last byte to its first, with no test
+// for a strip's edge. Nor is it decoded, since every byte has a glyph. In UTF-8 the letters from À
+// to ÿ all start with the same byte, which is given an empty glyph, and their second byte gets the
+// letter's. Any other first byte is too wide for a label, so that its text is left to the stencils.
+
+import hint
+import ../raster/bitmap { Band, Bitmap, band_height }
+import ../raster/strip { bits_below, word_size }
+import ./alphabet { Alphabet, ascii_size }
+import ./stencil { Stencil }
+
+// A longer text is seldom narrow enough, so it isn't tried.
+const max_label_size = 14
+
+const too_wide = word_size - 1
+
+const byte_count = 256
+const first_lead_byte = 0xc0
+const latin_lead_byte = 0xc3
+
+// Like a stencil, but the loop can use its last row and its width straight from memory.
+type ByteGlyph { rows: [u32; 8], last_row: u64, width: u64 } where width <= too_wide
+
+pub type Labels { by_byte: List<ByteGlyph> } where by_byte.size == byte_count
+
+pub fn Labels.new(stencils: [Stencil], alphabet: Alphabet) -> Labels {
+  require stencils.size == alphabet.size
+
+  Labels {
+    by_byte: List.filled_by(byte_count, byte => {
+      if byte >= first_lead_byte {
+        return ByteGlyph {
+          rows: [0; 8],
+          last_row: 0,
+          width: if byte == latin_lead_byte { 0 } else { too_wide },
+        }
+      }
+
+      code = if byte < ascii_size { byte } else { Int('À') + byte - ascii_size }
+      stencil = stencils[alphabet.number_of(Size(code))]
+      ByteGlyph { rows: stencil.rows, last_row: stencil.last_row, width: stencil.width }
+    }),
+  }
+}
+
+// Lights the dots of the text's first `room` columns, and returns true. If the text isn't a label,
+// or its band doesn't start on the target and fit in its height, this returns false and draws
+// nothing.
+pub inline fn Labels.paint(
+  self,
+  edit target: Bitmap,
+  text: Str,
+  x: Int,
+  y: Int,
+  room: Int,
+) -> Bool {
+  require room > 0
+
+  if text.size > max_label_size
+      or not 0 <= x < target.width
+      or not 0 <= y <= target.height - band_height {
+    return false
+  }
+
+  var band = Band.dark(), total: u64 = 0
+  for byte in reverse text.bytes {
+    glyph = @by_byte[byte]
+    for k in 0..8 {
+      band.rows[k] = (band.rows[k] <<% glyph.width) | glyph.rows[k]
+    }
+
+    band.last_row = (band.last_row <<% glyph.width) | glyph.last_row
+    total += glyph.width
+  }
+
+  if total >= too_wide { return false }
+  var width = Int(total)
+  if width > room or width > target.width - x {
+    hint.cold_path()
+    width = min(room, target.width - x)
+    band = band.masked(bits_below(width))
+  }
+
+  band.paint(edit target, x, y, width)
+  true
+}
