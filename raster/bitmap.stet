@@ -9,7 +9,7 @@
 // All the way down a strip, a blit has the same shift and the same edge mask. So its inner loop has
 // no special first or last word, and runs on vectors even for something as narrow as a letter.
 
-part band, blit, scroll, tile
+part band, blit, icon, scroll, tile
 
 import ./op { Mixer, Op }
 import ./rect { Rect, Span, clip }

@@ -69,6 +69,7 @@ pub fn Bitmap.draw(edit self, source: Bitmap, x: Int, y: Int, op: Op = :replace)
   claim never panics
   claim terminates
 
+  if op is :replace | :paint and @draw_icon(source, x, y, op == :replace) { return }
   @blit(source, source.bounds(), x, y, op)
 }
 

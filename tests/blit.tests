@@ -1,10 +1,17 @@
 import flipdot { Bitmap, Op, Rect }
+import sim
 import ./model { Dots, Height, Width, extremes, near, noise, solid }
 
 fn check_blit(target: Dots, source: Dots, from: Rect, x: Int, y: Int, op: Op) {
   var bitmap = target.bitmap()
   bitmap.blit(source.bitmap(), from, x, y, op)
   expect bitmap == target.blit(source, from, x, y, op).bitmap()
+}
+
+fn check_draw(target: Dots, source: Dots, x: Int, y: Int, op: Op) {
+  var bitmap = target.bitmap()
+  bitmap.draw(source.bitmap(), x, y, op)
+  expect bitmap == target.blit(source, Rect(0, 0, source.width, source.height), x, y, op).bitmap()
 }
 
 test "a blit, worked by hand" {
@@ -53,6 +60,33 @@ test "whole frames, with and without a ragged edge" {
   for op in Op.all { check_blit(target, source, whole, 0, 0, op) }
   check_blit(target, source, whole, 64, 0, :replace)
   check_blit(target, source, Rect(64, 0, 200, 8), 0, 0, :replace)
+}
+
+test "drawing a small source matches the plain version" (size: (Width, Height), op: Op, seed: u8) {
+  target = noise(size.0, size.1, seed)
+  source = noise(Sim.below(67), Sim.below(19), seed + 256)
+  check_draw(
+    target,
+    source,
+    near(target.width),
+    near(target.height),
+    sim.one_of([:replace, :paint, op]),
+  )
+}
+
+test "an icon of every height, up against each edge and over it" {
+  (target, op) = (noise(70, 19, 1), each(Op.replace, Op.paint))
+  for height in 0..=17 {
+    icon = noise(9, height, 2)
+    for (x, y) in [(0, 0), (61, 19 - height), (-1, 0), (0, -1), (62, 0), (0, 20 - height)] {
+      check_draw(target, icon, x, y, op)
+    }
+  }
+}
+
+test "an icon at every shift" {
+  (target, icon) = (noise(130, 2, 1), noise(each(1, 9, 63, 64, 65), 2, 2))
+  for x in 0..=65 { check_draw(target, icon, x, 0, :replace) }
 }
 
 test "a fill of the whole height clears just its own columns" {
