@@ -62,9 +62,16 @@ pub fn Bitmap.word(self, strip: Int, y: Int) -> u64 {
 
 pub simd fn Bitmap.count_lit(self) -> Int {
   var count = 0
-  for word in @words { count += word.count_ones() }
+  for page in reverse 0..@words.size.ceil_div(page_size) {
+    for word in @words[page * page_size..].first_items(page_size) { count += word.count_ones() }
+  }
+
   count
 }
+
+// A frame or two is about as large as a processor's first cache. Blits go forward, and leave a
+// frame's end there, so counting and clearing go backward, by pages of this many words.
+const page_size = 512
 
 // Returns a copy in which each dot is a square of `factor` dots a side.
 pub fn Bitmap.scaled(self, factor: Size) -> Bitmap {

@@ -45,3 +45,12 @@ test "a tall picture moves up or down over itself" {
   bitmap.blit_within(bitmap.bounds(), 9, down, :replace)
   expect bitmap.get(39, 10 + down) == true
 }
+
+test "a frame is counted and cleared whole, however its words fall into pages" {
+  height = each(page_size / 2 - 1, page_size / 2, page_size / 2 + 1, page_size + 7)
+  var bitmap = Bitmap(128, height)
+  bitmap.fill(bitmap.bounds(), :set)
+  expect bitmap.count_lit() == 128 * height
+  bitmap.fill(bitmap.bounds(), :clear)
+  expect bitmap == Bitmap(128, height)
+}

@@ -103,7 +103,7 @@ pub simd fn Bitmap.fill(edit self, area: Rect, op: Op) {
   var first = first_strip(columns)
   if op == :clear and @is_from_start(columns, rows) {
     first = columns.length / word_size
-    @words[..first * @height].fill(0)
+    clear_backward(edit @words[..first * @height])
   }
 
   for strip in first..end_strip(columns) {
@@ -111,6 +111,12 @@ pub simd fn Bitmap.fill(edit self, area: Rect, op: Op) {
     for edit word in @words[strip * @height + rows.to..][..rows.length] {
       word = mixer.mix(u64.max_value(), word)
     }
+  }
+}
+
+fn clear_backward(edit words: [u64]) {
+  for page in reverse 0..words.size.ceil_div(page_size) {
+    words[page * page_size..].first_items(page_size).fill(0)
   }
 }
 
