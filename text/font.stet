@@ -30,7 +30,10 @@ WrongHeight is Shown {
 
 // `missing` is drawn for any character that has no glyph, and sets the height that all must have.
 pub fn Font.new(glyphs: Map<Char, Bitmap>, missing: Bitmap) -> Font fails WrongHeight {
-  var alphabet = Alphabet(), numbered = List.filled(missing_number + 1, missing)
+  other_count = glyphs.count((character, _) => Int(character) >= ascii_size)
+  var alphabet = Alphabet(), numbered = List<Bitmap>()
+  numbered.reserve(missing_number + 1 + other_count)
+  numbered.grow_to(missing_number + 1, missing)
   for character, glyph in glyphs {
     if glyph.height != missing.height { fail WrongHeight { character } }
     if Int(character) < ascii_size {
