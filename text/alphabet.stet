@@ -40,6 +40,7 @@ pub fn Alphabet.add(edit self, character: Char) {
 
 pub inline fn Alphabet.number_of(self, code: Size) -> Size {
   claim result < @size
+  claim if code < ascii_size { result == code }
 
   if code < ascii_size { return code }
   start = @page_starts.get(code / page_size) else return missing_number

@@ -48,6 +48,8 @@ pub fn Font.new(glyphs: Map<Char, Bitmap>, missing: Bitmap) -> Font fails WrongH
 }
 
 fn font_of(take alphabet: Alphabet, take glyphs: List<Bitmap>) -> Font {
+  require glyphs.size == alphabet.size
+
   height = glyphs[missing_number].height
   is_narrow = glyphs.all(glyph => glyph.width <= max_stencil_width)
   band_count = if is_narrow { height.ceil_div(band_height) } else { 0 }
@@ -73,7 +75,7 @@ pub fn Font.width_of(self, text: Str) -> Size {
 // Draws one line of text, with its top left corner at (x, y).
 pub fn Font.draw(self, edit target: Bitmap, text: Str, x: Int, y: Int, op: Op = :paint) {
   claim never allocates
-  tested claim never panics
+  claim never panics
   claim terminates
 
   if op == :paint and @paint_label(edit target, text, x, y) { return }
@@ -91,7 +93,7 @@ pub fn Font.draw_clipped(
   op: Op = :paint,
 ) {
   claim never allocates
-  tested claim never panics
+  claim never panics
   claim terminates
 
   line = window.intersection(Rect(x, y, Int.max_value(), @height))
