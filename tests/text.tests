@@ -140,6 +140,12 @@ test "text and its window may be anywhere" {
   }
 }
 
+test "a very tall font is drawn, and takes no more memory than its glyphs" {
+  plain = plain_font(3, each(45, 46))
+  check_text(plain, plain.font(), noise(20, 50, 1), "AéW", Rect(1, 1, 18, 48), 2, 2, :xor)
+  expect Font(Map(), Bitmap(0, 1 << 40)).width_of("A") == 0
+}
+
 test "each character has its own glyph and width" {
   plain = plain_font(20, 2)
   font = plain.font()

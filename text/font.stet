@@ -5,7 +5,7 @@ import ../raster/op { Op }
 import ../raster/rect { Rect, Span }
 import ./alphabet { Alphabet, ascii_size, missing_number }
 import ./label { Labels }
-import ./stencil { Stencil, draw_band, max_stencil_width }
+import ./stencil { Stencil, draw_band, suits_stencils }
 
 // Glyphs are drawn edge to edge, so each includes the gap that follows it. A line of text is then a
 // solid rectangle, and an operation such as :negative leaves no stripes in it.
@@ -13,9 +13,9 @@ pub type Font {
   pub readonly height: Size,
   alphabet: Alphabet,
   glyphs: List<Bitmap>,  // Indexed by the alphabet's numbers, as each band is.
-  // From the top down. It's empty if a glyph is too wide for a stencil.
+  // From the top down. It's empty if a glyph is too large for stencils.
   bands: List<List<Stencil>>,
-  labels: Labels?,
+  labels: Labels?,  // Only a font of one band has them.
 }
   claim @glyphs.size == @alphabet.size
   claim every i in 0..@bands.size { @bands[i].size == @alphabet.size }
@@ -51,8 +51,7 @@ fn font_of(take alphabet: Alphabet, take glyphs: List<Bitmap>) -> Font {
   require glyphs.size == alphabet.size
 
   height = glyphs[missing_number].height
-  is_narrow = glyphs.all(glyph => glyph.width <= max_stencil_width)
-  band_count = if is_narrow { height.ceil_div(band_height) } else { 0 }
+  band_count = if glyphs.all(suits_stencils) { height.ceil_div(band_height) } else { 0 }
   bands =
     List.filled_by(band_count, band => glyphs.map(glyph => Stencil(glyph, band * band_height)))
   labels = if bands.size == 1 { Labels(bands[0], alphabet) } else { none }

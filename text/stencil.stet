@@ -8,8 +8,13 @@ import ../raster/rect { Span }
 import ../raster/strip { Shift, bits_below, word_size }
 import ./alphabet { Alphabet, ascii_size }
 
-// A glyph that's any wider has so many dots that a blit of its own costs little more.
-pub const max_stencil_width = 32
+const max_stencil_width = 32
+const max_stencil_height = 5 * band_height
+
+// A larger glyph has so many dots that a blit of its own costs little more, and needs no memory.
+pub fn suits_stencils(glyph: Bitmap) -> Bool {
+  glyph.width <= max_stencil_width and glyph.height <= max_stencil_height
+}
 
 // One band of a glyph. Any rows below the glyph's last are dark.
 pub data Stencil { rows: [u32; 8], last_row: u32, width: u32 } where width <= max_stencil_width
