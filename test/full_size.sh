@@ -4,7 +4,7 @@ set -e
 
 test "$("$PROGRAM" check 800)" = "800 rounds matched"
 
-# This takes about 2 s. The limit leaves room for a slow or busy machine.
+# This takes about half a second. The limit leaves room for a slow or busy machine.
 report=$(timeout 30 "$PROGRAM" bench 30000)
 echo "$report"
 case "$report" in

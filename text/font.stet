@@ -95,6 +95,7 @@ pub fn Font.draw_clipped(
   claim never panics
   claim terminates
 
+  // A label can be cut on its right, but the window has to hold its left edge and all of its rows.
   line = window.intersection(Rect(x, y, Int.max_value(), @height))
   if op == :paint
       and line.x == x

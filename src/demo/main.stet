@@ -13,7 +13,7 @@ type Command =
   | pbm(frame: Size)     // print a frame of the large board as a PBM picture
   | bench(frames: Size)  // time that many frames of the large board
   | load(frames: Size)   // time that many frames of a board that uses every kind of drawing
-  | check(rounds: Size)  // compare random blits with working one dot at a time
+  | check(rounds: Size)  // compare random drawing with working one dot at a time
 
 Demo is cli.Cli { command as "COMMAND" }
 
@@ -70,8 +70,9 @@ fn time_load(frames: Size) {
 }
 
 fn check(rounds: Size) -> u8 {
-  if self_check.first_mismatch(rounds) is some(blit) {
-    Log.line("this blit gives the wrong picture: {blit}")
+  mismatch = self_check.first_mismatch(rounds) else self_check.first_small_mismatch(10 * rounds)
+  if mismatch is some(drawing) {
+    Log.line("this gives the wrong picture: {drawing}")
     return 1
   }
 

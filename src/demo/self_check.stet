@@ -1,7 +1,7 @@
 // Compares the blitter with working one dot at a time, on bitmaps as large as a board. It's in the
 // demo because only an optimized build uses the processor's vector instructions, and tests don't.
 
-import flipdot { Bitmap, Op, Rect }
+import flipdot { Bitmap, Font, Op, Rect, classic_font }
 import random
 
 fn noise(width: Size, height: Size, edit rng: random.Rng) -> Bitmap {
@@ -46,6 +46,97 @@ pub fn first_mismatch(rounds: Size) -> Text? {
         or within != dot_by_dot(before, before, from, x, y, op) {
       return "{op.name} from {from} to ({x}, {y})"
     }
+  }
+
+  none
+}
+
+// Returns the board with `source_at` combined into each dot of the area for which it has one.
+fn over_area(board: Bitmap, area: Rect, op: Op, source_at: fn(Int, Int) -> Bool?) -> Bitmap {
+  var after = board
+  for y in area.y..area.y + area.height {
+    for x in area.x..area.x + area.width {
+      target_dot = board.get(x, y) else continue
+      source_dot = source_at(x, y) else continue
+      after.set(x, y, op.apply(source_dot, target_dot))
+    }
+  }
+
+  after
+}
+
+fn glyph_by_glyph(
+  board: Bitmap,
+  font: Font,
+  text: Str,
+  window: Rect,
+  x: Int,
+  y: Int,
+  op: Op,
+) -> Bitmap {
+  var after = board, pen = x
+  for character in text.chars {
+    glyph = font.glyph(character)
+    area = window.intersection(Rect(pen, y, glyph.width, glyph.height))
+    after = over_area(after, area, op, (column, row) => glyph.get(column - pen, row - y))
+    pen += glyph.width
+  }
+
+  after
+}
+
+const texts = [
+  "B12",
+  "Go to gate",
+  "Jyväskylä",
+  "Łódź 日本",
+  "Santiago de Querétaro, by way of Málaga",
+]
+
+// Small pieces have loops of their own. Returns the first that gives the wrong picture, if any
+// does.
+pub fn first_small_mismatch(rounds: Size) -> Text? {
+  var rng = random.new(2)
+  before = noise(300, 60, edit rng)
+  fonts = [classic_font(), classic_font().scaled(2)]
+  for round in 0..rounds {
+    op: Op = [:paint, :replace, Op.all[rng.below(16)]][round % 3]
+    piece = noise(1 + rng.below(70), 1 + rng.below(20), edit rng)
+    (x, y) = (rng.below(310) - 10, rng.below(60) - 5)
+    area = Rect(x - rng.below(9) + 2, y - rng.below(9) + 2, rng.below(200), rng.below(50))
+    (font, text) = (fonts[rng.below(fonts.size)], texts[rng.below(texts.size)])
+    place = "under {op.name} at ({x}, {y}), in round {round}"
+
+    var board = copy before
+    board.draw(piece, x, y, op)
+    if board != dot_by_dot(before, piece, piece.bounds(), x, y, op) { return "an icon {place}" }
+
+    board = copy before
+    board.blit_within(area, x, y, op)
+    if board != dot_by_dot(before, before, area, x, y, op) { return "a move {place}" }
+
+    board = copy before
+    board.tile(piece, area, x, y, op)
+    tiled = over_area(
+      before,
+      area,
+      op,
+      (column, row) => piece.get(
+        (column - x).floor_mod(piece.width),
+        (row - y).floor_mod(piece.height),
+      ),
+    )
+    if board != tiled { return "a tiling {place}" }
+
+    board = copy before
+    font.draw(edit board, text, x, y, op)
+    if board != glyph_by_glyph(before, font, text, before.bounds(), x, y, op) {
+      return "text {place}"
+    }
+
+    board = copy before
+    font.draw_clipped(edit board, text, area, x, y, op)
+    if board != glyph_by_glyph(before, font, text, area, x, y, op) { return "clipped text {place}" }
   }
 
   none
