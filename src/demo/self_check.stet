@@ -52,17 +52,16 @@ pub fn first_mismatch(rounds: Size) -> Text? {
 }
 
 // Returns the board with `source_at` combined into each dot of the area for which it has one.
-fn over_area(board: Bitmap, area: Rect, op: Op, source_at: fn(Int, Int) -> Bool?) -> Bitmap {
-  var after = board
+fn over_area(take board: Bitmap, area: Rect, op: Op, source_at: fn(Int, Int) -> Bool?) -> Bitmap {
   for y in area.y..area.y + area.height {
     for x in area.x..area.x + area.width {
       target_dot = board.get(x, y) else continue
       source_dot = source_at(x, y) else continue
-      after.set(x, y, op.apply(source_dot, target_dot))
+      board.set(x, y, op.apply(source_dot, target_dot))
     }
   }
 
-  after
+  board
 }
 
 fn glyph_by_glyph(
