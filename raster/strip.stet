@@ -1,6 +1,5 @@
 // The blitter's inner loops, each of which works down one strip of the target.
 
-import hint
 import ./op { Mixer, Op, bit }
 import ./rect { Span }
 
@@ -73,8 +72,7 @@ inline fn funnel(left: u64, right: u64, shift: Shift) -> u64 {
 // left over aren't done singly. The last block overlaps the one before it instead, and is worked
 // out before anything is written, so the rows that they share get the same answer twice.
 //
-// A short run needs no loop at all, just a block of a suitable size at each end. The loops for tall
-// runs are kept out of line, because the compiler is surer to give a small function AVX-512.
+// A short run needs no loop at all, just a block of a suitable size at each end.
 const block_size = 8
 const max_short_run = 2 * block_size
 
@@ -113,7 +111,6 @@ inline fn combine_ends<n>(
 simd fn combine_tall(edit target: [u64], left: [u64], right: [u64], shift: Shift, mixer: Mixer) {
   require left.size == target.size, right.size == target.size, target.size >= block_size
 
-  hint.no_inline()
   last = target.size - block_size
   last_block = mixed<block_size>(target[last..], left[last..], right[last..], shift, mixer)
   var y: Size = 0
@@ -129,7 +126,6 @@ simd fn combine_tall(edit target: [u64], left: [u64], right: [u64], shift: Shift
 pub simd fn combine_aligned(edit target: [u64], source: [u64], op: Op) {
   require source.size == target.size
 
-  hint.no_inline()
   if op == :replace { return target.copy_from(source) }
   mixer = Mixer(op, u64.max_value())
   var y: Size = 0
@@ -190,7 +186,6 @@ simd fn combine_tall_within(
 ) {
   require runs.fit(words.size), runs.count >= block_size
 
-  hint.no_inline()
   last = runs.count - block_size
   if is_moving_down {
     first_block = runs.mixed<block_size>(words, 0, shift, mixer)

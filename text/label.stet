@@ -5,7 +5,6 @@
 // to ÿ all start with the same byte, which is given an empty glyph, and their second byte gets the
 // letter's. Any other first byte is too wide for a label, so that its text is left to the stencils.
 
-import hint
 import ../raster/bitmap { Band, Bitmap, band_height }
 import ../raster/strip { bits_below, word_size }
 import ./alphabet { Alphabet, ascii_size }
@@ -78,7 +77,6 @@ pub inline fn Labels.paint(
   if total >= too_wide { return false }
   var width = Int(total)
   if width > room or width > target.width - x {
-    hint.cold_path()
     width = min(room, target.width - x)
     band = band.masked(bits_below(width))
   }

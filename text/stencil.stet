@@ -1,7 +1,6 @@
 // Draws text one band of rows at a time. Its glyphs are gathered in registers, so each word of the
 // target is written once, however many letters it holds.
 
-import hint
 import ../raster/bitmap { Band, Bitmap, band_height }
 import ../raster/op { Mixer, Op }
 import ../raster/rect { Span }
@@ -57,12 +56,7 @@ pub inline fn draw_band(
   var limit = min(right - strip * word_size, word_size), mask = ~bits_below(pen)
   while at < text.size {
     var number = Int(text[at])
-    if number < ascii_size {
-      at += 1
-    } else {
-      hint.cold_path()
-      (number, at) = alphabet.read(text, at)
-    }
+    if number < ascii_size { at += 1 } else { (number, at) = alphabet.read(text, at) }
 
     stencil = stencils[number]
     band = band.union(stencil.band().moved_right(pen))
