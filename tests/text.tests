@@ -105,6 +105,14 @@ test "a label matches the plain version" (size: (Width, Height), seed: u8) {
   check_text(plain, font, dots, text, window, x, y, :paint)
 }
 
+test "a label tells apart characters that end in the same byte" {
+  plain = plain_font(20, 3)
+  (font, dots) = (plain.font(), noise(30, 9, 1))
+  for character in (known + unknown).chars {
+    check_text(plain, font, dots, "{character}", Rect(0, 0, 30, 9), 1, 0, :paint)
+  }
+}
+
 test "a label may start at any shift, and be cut at any dot" {
   plain = plain_font(9, each(7, 9))
   (font, dots) = (plain.font(), noise(100, 10, 1))
@@ -115,7 +123,11 @@ test "a label may start at any shift, and be cut at any dot" {
 }
 
 test "a text may be just narrow enough for a label, or just too wide" {
-  glyphs = Map.of_pairs([(Char('W'), noise(30, 9, 1)), (Char('I'), noise(1, 9, 2))])
+  glyphs = Map.of_pairs([
+    (Char('W'), noise(30, 9, 1)),
+    (Char('I'), noise(1, 9, 2)),
+    (Char('©'), noise(5, 9, 4)),
+  ])
   plain = PlainFont { glyphs, missing: noise(0, 9, 3) }
   text = each("WWII", "WWIII", "WWIIII", "WWIIIII", "©", "I©", "é")
   check_text(

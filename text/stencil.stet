@@ -69,7 +69,6 @@ pub inline fn draw_band(
       (strip, pen, mask) = (strip + 1, pen - word_size, u64.max_value())
       band = stencil.band().moved_left(Int(stencil.width) - pen)
       limit = min(right - strip * word_size, word_size)
-      if pen >= limit { break }
     }
   }
 
