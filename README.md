@@ -62,20 +62,31 @@ src/demo is a departure board with made-up flights, airline icons, blinking gate
     stet build src/demo/main.stet -o tmp/demo
     tmp/demo play 400                 # animates it, in a terminal of at least 120 by 25
     tmp/demo pbm 34 > tmp/board.pbm   # a picture of the large board
-    tmp/demo bench 50000
+    tmp/demo bench 50000              # times the large board
+    tmp/demo load 50000               # times a busier one, which uses every kind of drawing
 
-The large board has 332,160 dots and lists 128 flights, and every letter is drawn again in every frame. 50,000 frames take about 3 seconds on one core of an AMD EPYC. One blit of a whole board takes about a microsecond.
+## Speed
+Both boards have 332,160 dots and list 120 or more flights, and every letter is drawn again in every frame. 50,000 frames of either take about 0.7 seconds on one core of an Intel Xeon with AVX-512, or 0.9 with just AVX2, and the whole program needs about 630 KB. One blit of a whole board takes about a microsecond. bench/calls.stet times single calls.
 
-Words are stored in upright strips, 64 dots wide, and not in rows. The shift and the edge mask are then the same all the way down a strip, so even a single letter is drawn with vector instructions. raster/bitmap.stet describes the layout, and raster/strip.stet has the inner loops.
+Words are stored in upright strips, 64 dots wide, and not in rows. The shift and the edge mask are then the same all the way down a strip, so even a single letter is drawn with vector instructions. raster/bitmap.stet describes the layout, and raster/strip.stet has the inner loops. The commonest drawing has quicker ways, which are chosen for you:
+
+| What | When | Where |
+|-|-|-|
+| A line of text is gathered in registers, and each word is written once | The font's glyphs are at most 32 by 45 dots | text/stencil.stet |
+| A label isn't even decoded | It's painted, is at most 14 bytes of ASCII or À to ÿ and 62 dots wide, and its font is at most 9 dots high | text/label.stet |
+| An icon isn't clipped | It's drawn by `:replace` or `:paint`, is at most 64 by 16 dots, and lies wholly on the target | raster/icon.stet |
+| A pattern is tiled a word at a time | It's at most 64 dots wide | raster/tile.stet |
+| A frame is cleared, copied or combined as one run of words | It starts at the left edge, and takes up the whole height | raster/blit.stet |
 
 ## What's proved, and what's tested
 Proved:
 - `blit`, `blit_within`, `draw`, `draw_clipped`, `fill`, `scroll`, `tile`, `set` and the two calls that draw text never allocate or panic, whatever position or rectangle they're given. Those that loop always finish. Composing a frame of the demo never allocates.
-- Along each axis, clipping keeps exactly the dots that were asked for and lie in both bitmaps.
-- On one word, each operation follows its truth table in the bits of the mask, and leaves the other bits alone. An edge mask has exactly the bits between its two ends, and a funnel shift by 1 to 63 joins two words correctly. Choosing those ends, words and shifts is only tested.
+- Along each axis, a blit's clipping keeps exactly the dots that were asked for and lie in both bitmaps. Two rectangles' intersection is exactly the dots that are in both. Text and icons also test their own edges, and that's only tested.
+- On one word, each operation follows its truth table in the bits of the mask, and leaves the other bits alone. An edge mask has exactly the bits between its two ends, and a funnel shift by 1 to 63 joins two words correctly. Choosing those ends, words and shifts is only tested, as are the shortcuts for icons, labels, plain copies and clearing, which don't use those parts.
 
 Only tested:
 - That those parts add up to the right picture: a blit is the same as working one dot at a time, dots outside the clipped rectangle never change, and an overlapping copy behaves as though its source had been set aside. Tests compare them with a plain version, for every operation, shift and direction, and on generated rectangles. A script does so for the optimized build, on bitmaps as large as a board.
-- What filling, scrolling, tiling and text draw, and the speed.
+- What filling, scrolling, tiling, icons and text draw. Tests compare each with a plain version, and the script does so for tiling, icons and text in the optimized build.
+- The speed.
 
 Checked at run time: `word` panics if it's asked for a word that the bitmap doesn't have, and so does making a bitmap that is too large to address.
