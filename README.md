@@ -66,7 +66,7 @@ src/demo is a departure board with made-up flights, airline icons, blinking gate
     tmp/demo load 50000               # times a busier one, which uses every kind of drawing
 
 ## Speed
-Both boards have 332,160 dots and list 120 or more flights, and every letter is drawn again in every frame. 50,000 frames of either take about 0.7 seconds on one core of an Intel Xeon with AVX-512, or 0.9 with just AVX2, and the whole program needs about 630 KB. One blit of a whole board takes about a microsecond. bench/calls.stet times single calls.
+Both boards have 332,160 dots and list 120 or more flights, and every letter is drawn again in every frame. 50,000 frames of either take about 0.7 seconds on one core of an Intel Xeon with AVX-512, or 0.9 with just AVX2. The busier one runs in about 630 KB of memory. One blit of a whole board takes about a microsecond. bench/calls.stet times single calls.
 
 Words are stored in upright strips, 64 dots wide, and not in rows. The shift and the edge mask are then the same all the way down a strip, so even a single letter is drawn with vector instructions. raster/bitmap.stet describes the layout, and raster/strip.stet has the inner loops. The commonest drawing has quicker ways, which are chosen for you:
 

@@ -117,7 +117,7 @@ pub fn first_small_mismatch(rounds: Size) -> Text? {
     board = copy before
     board.tile(piece, area, x, y, op)
     tiled = over_area(
-      before,
+      copy before,
       area,
       op,
       (column, row) => piece.get(
