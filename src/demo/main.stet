@@ -70,7 +70,9 @@ fn time_load(frames: Size) {
 }
 
 fn check(rounds: Size) -> u8 {
-  mismatch = self_check.first_mismatch(rounds) else self_check.first_small_mismatch(10 * rounds)
+  mismatch = self_check.first_mismatch(rounds)
+    else self_check.first_small_mismatch(10 * rounds)
+    else self_check.first_frame_mismatch(rounds / 6)
   if mismatch is some(drawing) {
     Log.line("this gives the wrong picture: {drawing}")
     return 1

@@ -115,6 +115,12 @@ pub fn first_small_mismatch(rounds: Size) -> Text? {
     if board != dot_by_dot(before, before, area, x, y, op) { return "a move {place}" }
 
     board = copy before
+    board.draw_clipped(piece, area, x, y, op)
+    if board != over_area(copy before, area, op, (column, row) => piece.get(column - x, row - y)) {
+      return "a clipped icon {place}"
+    }
+
+    board = copy before
     board.tile(piece, area, x, y, op)
     tiled = over_area(
       copy before,
@@ -136,6 +142,67 @@ pub fn first_small_mismatch(rounds: Size) -> Text? {
     board = copy before
     font.draw_clipped(edit board, text, area, x, y, op)
     if board != glyph_by_glyph(before, font, text, area, x, y, op) { return "clipped text {place}" }
+  }
+
+  none
+}
+
+fn plain_count(bitmap: Bitmap) -> Int {
+  var count = 0
+  for y in 0..bitmap.height {
+    for x in 0..bitmap.width {
+      if bitmap.get(x, y) == true { count += 1 }
+    }
+  }
+
+  count
+}
+
+fn plain_scroll(before: Bitmap, area: Rect, right: Int, down: Int, fill_lit: Bool) -> Bitmap {
+  over_area(copy before, area, :replace, (x, y) => {
+    is_inside = 0 <= x - right - area.x < area.width and 0 <= y - down - area.y < area.height
+    moved = if is_inside { before.get(x - right, y - down) } else { none }
+    moved else fill_lit
+  })
+}
+
+// Boards with and without a ragged edge, whose words end on either side of a page's and a vector's.
+const frame_sizes = [(960, 346), (1000, 77), (128, 256), (130, 171), (70, 9), (64, 7)]
+
+// Whole frames are handled as one run of words, and filling, scrolling and counting have loops of
+// their own. Returns the first of those that gives the wrong answer, if any does.
+pub fn first_frame_mismatch(rounds: Size) -> Text? {
+  var rng = random.new(3)
+  for (width, height) in frame_sizes {
+    (before, other) = (noise(width, height, edit rng), noise(width + 70, height, edit rng))
+    for round in 0..rounds {
+      op = Op.all[round % 16]
+
+      // Each operation in turn gets the whole frame, then its left part, and then any area.
+      area = match round / 16 % 4 {
+        0 => before.bounds()
+        1 => Rect(0, 0, rng.below(width + 9), height)
+        else => Rect(rng.below(width) - 9, rng.below(height) - 3, rng.below(width), rng.below(99))
+      }
+
+      place = "of {area} on {width} by {height}, in round {round}"
+
+      var board = copy before
+      board.blit(other, area, area.x, area.y, op)
+      if board != dot_by_dot(before, other, area, area.x, area.y, op) { return "a blit {place}" }
+
+      board = copy before
+      board.fill(area, op)
+      if board != over_area(copy before, area, op, (_, _) => true) { return "a fill {place}" }
+      if board.count_lit() != plain_count(board) { return "a count after a fill {place}" }
+
+      // A move by whole words is a plain copy.
+      right = [0, -64, 64, rng.below(141) - 70][round % 4]
+      (down, fill_lit) = (rng.below(21) - 10, rng.below(2) == 1)
+      board = copy before
+      board.scroll(area, right, down, fill_lit)
+      if board != plain_scroll(before, area, right, down, fill_lit) { return "a scroll {place}" }
+    }
   }
 
   none
