@@ -68,6 +68,12 @@ inline fn funnel(left: u64, right: u64, shift: Shift) -> u64 {
   (left >> shift) | (right <<% (-shift & (word_size - 1)))
 }
 
+// What the inner loops make of one word of the target.
+pub spec fn combined(target: u64, left: u64, right: u64, shift: Shift, mixer: Mixer) -> u64 {
+  opaque
+  mixer.mix(funnel(left, right, shift), target)
+}
+
 // Rows are combined in blocks of eight, which is one vector, or two without AVX-512. Those that are
 // left over aren't done singly. The last block overlaps the one before it instead, and is worked
 // out before anything is written, so the rows that they share get the same answer twice.
@@ -79,6 +85,9 @@ const max_short_run = 2 * block_size
 // Combines rows of two source strips into the same number of rows of a target strip.
 pub inline fn combine(edit target: [u64], left: [u64], right: [u64], shift: Shift, mixer: Mixer) {
   require left.size == target.size, right.size == target.size
+  claim every k in 0..target.size {
+    target[k] == combined((old target)[k], left[k], right[k], shift, mixer)
+  }
 
   if target.size > max_short_run {
     combine_tall(edit target, left, right, shift, mixer)
@@ -101,6 +110,9 @@ inline fn combine_ends<n>(
   mixer: Mixer,
 ) {
   require left.size == target.size, right.size == target.size, n <= target.size <= 2 * n
+  claim every k in 0..target.size {
+    target[k] == combined((old target)[k], left[k], right[k], shift, mixer)
+  }
 
   last = target.size - n
   last_block = mixed<n>(target[last..], left[last..], right[last..], shift, mixer)
@@ -110,11 +122,19 @@ inline fn combine_ends<n>(
 
 simd fn combine_tall(edit target: [u64], left: [u64], right: [u64], shift: Shift, mixer: Mixer) {
   require left.size == target.size, right.size == target.size, target.size >= block_size
+  claim every k in 0..target.size {
+    target[k] == combined((old target)[k], left[k], right[k], shift, mixer)
+  }
 
   last = target.size - block_size
   last_block = mixed<block_size>(target[last..], left[last..], right[last..], shift, mixer)
   var y: Size = 0
   while y < last {
+    invariant every k in 0..target.size {
+      was = (old target)[k]
+      target[k] == if k < y { combined(was, left[k], right[k], shift, mixer) } else { was }
+    }
+
     store(edit target, y, mixed<block_size>(target[y..], left[y..], right[y..], shift, mixer))
     y += block_size
   }
@@ -125,11 +145,19 @@ simd fn combine_tall(edit target: [u64], left: [u64], right: [u64], shift: Shift
 // Like `combine`, for whole words that need no shift.
 pub simd fn combine_aligned(edit target: [u64], source: [u64], op: Op) {
   require source.size == target.size
+  claim every k in 0..target.size {
+    target[k] == combined((old target)[k], source[k], source[k], 0, Mixer(op, u64.max_value()))
+  }
 
   if op == :replace { return target.copy_from(source) }
   mixer = Mixer(op, u64.max_value())
   var y: Size = 0
   while y + block_size <= target.size {
+    invariant every k in 0..target.size {
+      was = (old target)[k]
+      target[k] == if k < y { combined(was, source[k], source[k], 0, mixer) } else { was }
+    }
+
     store(edit target, y, mixed<block_size>(target[y..], source[y..], source[y..], 0, mixer))
     y += block_size
   }
@@ -144,6 +172,39 @@ fn Runs.fit(self, size: Size) -> Bool {
   @target + @count <= size and @left + @count <= size and @right + @count <= size
 }
 
+// Whether each source is clear of the target, or lies behind it in the direction of the move.
+pub spec fn Runs.allow(self, is_moving_down: Bool) -> Bool {
+  if is_moving_down {
+    not @target < @left < @target + @count and not @target < @right < @target + @count
+  } else {
+    not @left < @target < @left + @count and not @right < @target < @right + @count
+  }
+}
+
+// Whether rows `first..end` of the target have been worked out from the words as they were before,
+// and no other word has changed.
+pub spec fn Runs.are_combined(
+  self,
+  before: [u64],
+  after: [u64],
+  first: Int,
+  end: Int,
+  shift: Shift,
+  mixer: Mixer,
+) -> Bool {
+  require @fit(before.size)
+
+  after.size == before.size and every i in 0..after.size {
+    k = i - @target
+    after[i]
+      == if max(first, 0) <= k < min(end, @count) {
+        combined(before[i], before[@left + k], before[@right + k], shift, mixer)
+      } else {
+        before[i]
+      }
+  }
+}
+
 // Like `combine`, for runs that may overlap. A word is always read before it's overwritten: a short
 // run is read whole, and a tall one is worked from the end that its rows are moving toward.
 pub inline fn combine_within(
@@ -154,6 +215,8 @@ pub inline fn combine_within(
   mixer: Mixer,
 ) {
   require runs.fit(words.size)
+  proved require runs.allow(is_moving_down)
+  claim runs.are_combined(old words, words, 0, runs.count, shift, mixer)
 
   if runs.count > max_short_run {
     combine_tall_within(edit words, runs, is_moving_down, shift, mixer)
@@ -170,6 +233,7 @@ pub inline fn combine_within(
 
 inline fn combine_ends_within<n>(edit words: [u64], runs: Runs, shift: Shift, mixer: Mixer) {
   require runs.fit(words.size), n <= runs.count <= 2 * n
+  claim runs.are_combined(old words, words, 0, runs.count, shift, mixer)
 
   last = runs.count - n
   last_block = runs.mixed<n>(words, last, shift, mixer)
@@ -185,12 +249,16 @@ simd fn combine_tall_within(
   mixer: Mixer,
 ) {
   require runs.fit(words.size), runs.count >= block_size
+  proved require runs.allow(is_moving_down)
+  claim runs.are_combined(old words, words, 0, runs.count, shift, mixer)
 
   last = runs.count - block_size
   if is_moving_down {
     first_block = runs.mixed<block_size>(words, 0, shift, mixer)
     var y = last
     while y > 0 {
+      invariant runs.are_combined(old words, words, y + block_size, runs.count, shift, mixer)
+
       store(edit words, runs.target + y, runs.mixed<block_size>(words, y, shift, mixer))
       y -= block_size
     }
@@ -200,6 +268,8 @@ simd fn combine_tall_within(
     last_block = runs.mixed<block_size>(words, last, shift, mixer)
     var y: Size = 0
     while y < last {
+      invariant runs.are_combined(old words, words, 0, y, shift, mixer)
+
       store(edit words, runs.target + y, runs.mixed<block_size>(words, y, shift, mixer))
       y += block_size
     }
@@ -210,6 +280,10 @@ simd fn combine_tall_within(
 
 inline fn Runs.mixed<n>(self, words: [u64], y: Size, shift: Shift, mixer: Mixer) -> [u64; n] {
   require @fit(words.size), y + n <= @count
+  claim every k in 0..n {
+    result[k]
+      == combined(words[@target + y + k], words[@left + y + k], words[@right + y + k], shift, mixer)
+  }
 
   mixed<n>(words[@target + y..], words[@left + y..], words[@right + y..], shift, mixer)
 }
@@ -223,6 +297,9 @@ inline fn mixed<n>(
   mixer: Mixer,
 ) -> [u64; n] {
   require n <= target.size, n <= left.size, n <= right.size
+  claim every k in 0..n {
+    result[k] == combined(target[k], left[k], right[k], shift, mixer)
+  }
 
   var block = [u64(0); n]
   for k in 0..n {
@@ -234,6 +311,9 @@ inline fn mixed<n>(
 
 inline fn store<n>(edit words: [u64], at: Size, block: [u64; n]) {
   require at + n <= words.size
+  claim every i in 0..words.size {
+    words[i] == if at <= i < at + n { block[i - at] } else { (old words)[i] }
+  }
 
   for k in 0..n { words[at + k] = block[k] }
 }
