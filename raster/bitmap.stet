@@ -10,12 +10,13 @@
 // no special first or last word, and runs on vectors even for something as narrow as a letter.
 
 part band, blit, icon, scroll, tile
+part proofs/blit, proofs/layout
 
-import ./op { Mixer, Op }
+import ./op { Mixer, Op, bit }
 import ./rect { Rect, Span, clip }
 import ./strip {
-  Feed, Runs, Shift, combine, combine_aligned, combine_within, end_strip, first_strip, strip_mask,
-  word_size,
+  Feed, Runs, Shift, combine, combine_aligned, combine_within, combined, combining_works_bit_by_bit,
+  end_strip, first_strip, replacing_whole_words_copies_them, strip_mask, word_size,
 }
 
 // The bits past the right edge are always 0, so two bitmaps are equal when their dots are.
@@ -28,6 +29,9 @@ fn strip_count(width: Size) -> Size { (width + word_size - 1) / word_size }
 
 // Returns a bitmap whose dots are all dark.
 pub fn Bitmap.new(width: Size, height: Size) -> Bitmap {
+  claim result.width == width, result.height == height
+  claim every x: Int, y: Int { not result.is_lit(x, y) }
+
   Bitmap { width, height, words: List.filled(strip_count(width) * height, u64(0)) }
 }
 
@@ -35,8 +39,24 @@ pub fn Bitmap.bounds(self) -> Rect { Rect(0, 0, @width, @height) }
 
 pub fn Bitmap.has(self, x: Int, y: Int) -> Bool { 0 <= x < @width and 0 <= y < @height }
 
+// What claims say of a bitmap, they say in terms of this. `get` and `word` read the same dots.
+pub spec fn Bitmap.is_lit(self, x: Int, y: Int) -> Bool { dot_in(@words, @height, x, y) }
+
+// The layout, for words that may be in the middle of a change.
+spec fn dot_in(words: [u64], height: Int, x: Int, y: Int) -> Bool {
+  opaque
+  x >= 0 and bit(word_in(words, height, x / word_size, y), x % word_size)
+}
+
+spec fn word_in(words: [u64], height: Int, strip: Int, y: Int) -> u64 {
+  opaque
+  if strip >= 0 and 0 <= y < height { words.get(strip * height + y) else 0 } else { 0 }
+}
+
 // Returns whether a dot is lit, or none if it's off the bitmap.
 pub fn Bitmap.get(self, x: Int, y: Int) -> Bool? {
+  claim result == if @has(x, y) { some(@is_lit(x, y)) } else { none }
+
   if not @has(x, y) { return none }
   (@word(x / word_size, y) >> (x % word_size)) & 1 == 1
 }
@@ -45,17 +65,27 @@ pub fn Bitmap.get(self, x: Int, y: Int) -> Bool? {
 pub fn Bitmap.set(edit self, x: Int, y: Int, is_lit: Bool) {
   claim never allocates
   claim never panics
+  claim every column: Int, row: Int {
+    @is_lit(column, row)
+      == if column == x and row == y and @has(x, y) {
+        is_lit
+      } else {
+        (old self).is_lit(column, row)
+      }
+  }
 
   if not @has(x, y) { return }
   dot = u64(1) << (x % word_size)
   edit word = @words[x / word_size * @height + y]
   word = if is_lit { word | dot } else { word & ~dot }
+  proof only_a_run_changed(old @words, @words, @height, x / word_size, y, 1)
 }
 
 // Returns the 64 dots of row y that start at x = 64 * strip, with the leftmost in the lowest bit.
 // This is the quick way for a board's driver to read a frame.
 pub fn Bitmap.word(self, strip: Int, y: Int) -> u64 {
   require 0 <= strip < strip_count(@width), 0 <= y < @height
+  claim every i in 0..64 { bit(result, i) == @is_lit(strip * word_size + i, y) }
 
   @words[strip * @height + y]
 }

@@ -36,8 +36,6 @@ test "a bad picture is refused, with the place" {
 
 expect Bitmap.parse("#.\n.#").scaled(2).picture() == "##..\n##..\n..##\n..##"
 
-// The claim on `blit_within` only sees this module's calls, whose generated bitmaps are too small
-// to hold a block of rows.
 test "a tall picture moves up or down over itself" {
   var bitmap = Bitmap(70, 20)
   for y in 0..20 { bitmap.set(3 * y, y, true) }

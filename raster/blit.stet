@@ -8,22 +8,28 @@ pub simd fn Bitmap.blit(edit self, source: Bitmap, from: Rect, x: Int, y: Int, o
   claim never allocates
   claim never panics
   claim terminates
-  tested claim is_blit(old self, self, source, from, x, y, op)
+  claim is_blit(old self, self, source, from, x, y, op)
 
   columns = clip(from.x, x, from.width, source.width, @width) else return
   rows = clip(from.y, y, from.height, source.height, @height) else return
+  spec plan = @plan(source, columns, rows, op)
   var first = first_strip(columns)
   if columns.from == 0 and @is_from_start(columns, rows) and source.height == @height {
     first = columns.length / word_size
     combine_aligned(edit @words[..first * @height], source.words[..first * @height], op)
+    proof plan.whole_strips_are_done(old @words, @words, first)
   }
 
   for strip in first..end_strip(columns) {
+    invariant plan.is_done(old @words, @words, 0, strip)
+
+    spec before = @words
     feed = Feed(columns, strip)
     left = source.words[feed.left * source.height + rows.from..][..rows.length]
     right = source.words[feed.right * source.height + rows.from..][..rows.length]
     edit target = @words[strip * @height + rows.to..][..rows.length]
     combine(edit target, left, right, feed.shift, Mixer(op, feed.mask))
+    proof plan.strip_is_done(before, @words, strip)
   }
 }
 
@@ -39,12 +45,21 @@ pub simd fn Bitmap.blit_within(edit self, from: Rect, x: Int, y: Int, op: Op) {
   claim never allocates
   claim never panics
   claim terminates
-  tested claim is_blit(old self, self, old self, from, x, y, op)
+  claim is_blit(old self, self, old self, from, x, y, op)
 
   columns = clip(from.x, x, from.width, @width, @width) else return
   rows = clip(from.y, y, from.height, @height, @height) else return
+  spec plan = @plan(self, columns, rows, op)
   (first, end) = (first_strip(columns), end_strip(columns))
   for done in 0..end - first {
+    invariant if columns.to > columns.from {
+      plan.is_done(old @words, @words, end - done, end)
+    } else {
+      plan.is_done(old @words, @words, first, first + done)
+    }
+
+    spec before = @words
+
     // Dots that move right come from this strip or those to its left, so those are written later.
     strip = if columns.to > columns.from { end - 1 - done } else { first + done }
     feed = Feed(columns, strip)
@@ -55,11 +70,16 @@ pub simd fn Bitmap.blit_within(edit self, from: Rect, x: Int, y: Int, op: Op) {
       count: rows.length,
     }
 
+    proof scaling_keeps_order(feed.left, strip, @height)
+    proof scaling_keeps_order(feed.right, strip, @height)
     if op == :replace and feed.shift == 0 and feed.mask == u64.max_value() {
       @words.copy_items(runs.left, runs.target, runs.count)
+      proof replacing_whole_words_copies_them()
     } else {
       combine_within(edit @words, runs, rows.to > rows.from, feed.shift, Mixer(op, feed.mask))
     }
+
+    proof Plan { ..plan, source: before }.strip_is_done(before, @words, strip)
   }
 }
 
@@ -130,16 +150,13 @@ spec fn is_blit(
   y: Int,
   op: Op,
 ) -> Bool {
-  after.bounds() == before.bounds() and every dot in 0..before.width * before.height {
-    (column, row) = (dot % before.width, dot / before.width)
+  after.bounds() == before.bounds() and every column: Int, row: Int {
     (source_x, source_y) = (column - x + from.x, row - y + from.y)
-    was_lit = before.get(column, row) == true
-    is_covered = from.covers(source_x, source_y) and source.bounds().covers(source_x, source_y)
-    after.get(column, row)
-      == if is_covered {
-        op.apply(source.get(source_x, source_y) == true, was_lit)
-      } else {
-        was_lit
-      }
+    was_lit = before.is_lit(column, row)
+    is_covered = before.bounds().covers(column, row)
+      and from.covers(source_x, source_y)
+      and source.bounds().covers(source_x, source_y)
+    after.is_lit(column, row)
+      == if is_covered { op.apply(source.is_lit(source_x, source_y), was_lit) } else { was_lit }
   }
 }

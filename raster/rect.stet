@@ -41,6 +41,11 @@ inline fn overlap(a: Int, a_length: Int, b: Int, b_length: Int) -> Int {
 // target.
 pub data Span { from: Size, to: Size, length: Size }
 
+pub spec fn Span.covers(self, dot: Int) -> Bool { @to <= dot < @to + @length }
+
+// Returns where a dot of the target comes from.
+pub spec fn Span.source_of(self, dot: Int) -> Int { dot - @to + @from }
+
 // Clips one axis of a blit to a source and a target of the given sizes. Returns none if no dot is
 // left.
 pub inline fn clip(from: Int, to: Int, length: Int, source_size: Size, target_size: Size) -> Span? {

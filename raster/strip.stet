@@ -1,6 +1,6 @@
 // The blitter's inner loops, each of which works down one strip of the target.
 
-import ./op { Mixer, Op, bit }
+import ./op { Mixer, Op, bit, mixing_works_bit_by_bit }
 import ./rect { Span }
 
 pub const word_size = 64
@@ -19,6 +19,16 @@ pub inline fn end_strip(columns: Span) -> Size { (columns.to + columns.length).c
 
 pub inline fn Feed.new(columns: Span, strip: Size) -> Feed {
   require columns.length > 0, first_strip(columns) <= strip < end_strip(columns)
+  claim result.mask == strip_mask(columns, strip)
+  claim result.shift > 0 or result.left == result.right
+  claim every i in 0..64 {
+    x = strip * word_size + i
+    if columns.covers(x) {
+      columns.source_of(x) / word_size
+          == (if i + result.shift < 64 { result.left } else { result.right })
+        and columns.source_of(x) % word_size == (i + result.shift) % word_size
+    }
+  }
 
   edge = strip * word_size
   first = max(columns.to, edge)
@@ -35,6 +45,7 @@ pub inline fn Feed.new(columns: Span, strip: Size) -> Feed {
 // Returns the bits of the strip that the columns cover.
 pub inline fn strip_mask(columns: Span, strip: Size) -> u64 {
   require columns.length > 0, first_strip(columns) <= strip < end_strip(columns)
+  claim every i in 0..64 { bit(result, i) == columns.covers(strip * word_size + i) }
 
   edge = strip * word_size
   mask_of(max(columns.to - edge, 0), min(columns.to + columns.length - edge, word_size) - 1)
@@ -72,6 +83,31 @@ inline fn funnel(left: u64, right: u64, shift: Shift) -> u64 {
 pub spec fn combined(target: u64, left: u64, right: u64, shift: Shift, mixer: Mixer) -> u64 {
   opaque
   mixer.mix(funnel(left, right, shift), target)
+}
+
+pub proof fn combining_works_bit_by_bit(
+  target: u64,
+  left: u64,
+  right: u64,
+  shift: Shift,
+  op: Op,
+  mask: u64,
+  i: Int,
+) {
+  require 0 <= i < 64, shift > 0 or left == right
+
+  source = if i + shift < 64 { bit(left, i + shift) } else { bit(right, i + shift - 64) }
+  claim bit(combined(target, left, right, shift, Mixer(op, mask)), i)
+    == if bit(mask, i) { op.apply(source, bit(target, i)) } else { bit(target, i) }
+
+  unfold combined(target, left, right, shift, Mixer(op, mask))
+  mixing_works_bit_by_bit(op, mask, funnel(left, right, shift), target, i)
+}
+
+pub proof fn replacing_whole_words_copies_them() {
+  claim every target: u64, source: u64 {
+    combined(target, source, source, 0, Mixer(:replace, u64.max_value())) == source
+  }
 }
 
 // Rows are combined in blocks of eight, which is one vector, or two without AVX-512. Those that are
