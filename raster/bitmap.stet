@@ -12,7 +12,7 @@
 part band, blit, icon, scroll, tile
 part proofs/blit, proofs/layout
 
-import ./op { Mixer, Op, bit }
+import ./op { Mixer, Op, bit, mixing_works_bit_by_bit }
 import ./rect { Rect, Span, clip }
 import ./strip {
   Feed, Runs, Shift, combine, combine_aligned, combine_within, combined, combining_works_bit_by_bit,
@@ -42,6 +42,11 @@ pub fn Bitmap.has(self, x: Int, y: Int) -> Bool { 0 <= x < @width and 0 <= y < @
 // What claims say of a bitmap, they say in terms of this. `get` and `word` read the same dots.
 pub spec fn Bitmap.is_lit(self, x: Int, y: Int) -> Bool { dot_in(@words, @height, x, y) }
 
+// Like `get`, for a position that may be too far away to fit in an Int.
+pub spec fn Bitmap.dot(self, x: Int, y: Int) -> Bool? {
+  if @bounds().covers(x, y) { @is_lit(x, y) } else { none }
+}
+
 // The layout, for words that may be in the middle of a change.
 spec fn dot_in(words: [u64], height: Int, x: Int, y: Int) -> Bool {
   opaque
@@ -55,7 +60,7 @@ spec fn word_in(words: [u64], height: Int, strip: Int, y: Int) -> u64 {
 
 // Returns whether a dot is lit, or none if it's off the bitmap.
 pub fn Bitmap.get(self, x: Int, y: Int) -> Bool? {
-  claim result == if @has(x, y) { some(@is_lit(x, y)) } else { none }
+  claim result == @dot(x, y)
 
   if not @has(x, y) { return none }
   (@word(x / word_size, y) >> (x % word_size)) & 1 == 1

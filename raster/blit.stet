@@ -105,6 +105,7 @@ pub fn Bitmap.draw_clipped(
   claim never allocates
   claim never panics
   claim terminates
+  claim is_drawn(old self, self, window, op, (column, row) => source.dot(column - x, row - y))
 
   shown = window.intersection(Rect(x, y, source.width, source.height))
   if shown.is_empty() { return }
@@ -117,6 +118,7 @@ pub simd fn Bitmap.fill(edit self, area: Rect, op: Op) {
   claim never allocates
   claim never panics
   claim terminates
+  claim is_drawn(old self, self, area, op, (_, _) => some(true))
 
   columns = clip(area.x, area.x, area.width, @width, @width) else return
   rows = clip(area.y, area.y, area.height, @height, @height) else return
@@ -124,18 +126,34 @@ pub simd fn Bitmap.fill(edit self, area: Rect, op: Op) {
   if op == :clear and @is_from_start(columns, rows) {
     first = columns.length / word_size
     clear_backward(edit @words[..first * @height])
+    proof only_first_strips_changed(old @words, @words, @height, first)
+    proof first_strips_have_dots(@words, @height, first)
   }
 
   for strip in first..end_strip(columns) {
-    mixer = Mixer(op, strip_mask(columns, strip))
-    for edit word in @words[strip * @height + rows.to..][..rows.length] {
-      word = mixer.mix(u64.max_value(), word)
-    }
+    invariant strips_are_filled(old @words, @words, @height, columns, rows, op, 0, strip)
+
+    spec before = @words
+    fill_run(
+      edit @words[strip * @height + rows.to..][..rows.length],
+      Mixer(op, strip_mask(columns, strip)),
+    )
+    proof strip_is_filled(before, @words, @height, columns, rows, op, strip)
   }
 }
 
+inline fn fill_run(edit words: [u64], mixer: Mixer) {
+  claim every k in 0..words.size { words[k] == mixer.mix(u64.max_value(), (old words)[k]) }
+
+  for edit word in words { word = mixer.mix(u64.max_value(), word) }
+}
+
 fn clear_backward(edit words: [u64]) {
+  claim every i in 0..words.size { words[i] == 0 }
+
   for page in reverse 0..words.size.ceil_div(page_size) {
+    invariant every i in page * page_size..words.size { words[i] == 0 }
+
     words[page * page_size..].first_items(page_size).fill(0)
   }
 }
@@ -158,5 +176,25 @@ spec fn is_blit(
       and source.bounds().covers(source_x, source_y)
     after.is_lit(column, row)
       == if is_covered { op.apply(source.is_lit(source_x, source_y), was_lit) } else { was_lit }
+  }
+}
+
+// What any other drawing means. Each dot of the bitmap that's in the window, and for which there is
+// a source, is combined with it. No other dot changes.
+pub spec fn is_drawn(
+  before: Bitmap,
+  after: Bitmap,
+  window: Rect,
+  op: Op,
+  source_at: fn(Int, Int) -> Bool?,
+) -> Bool {
+  after.bounds() == before.bounds() and every x: Int, y: Int {
+    was_lit = before.is_lit(x, y)
+    after.is_lit(x, y)
+      == if before.bounds().covers(x, y) and window.covers(x, y) and source_at(x, y) is some(dot) {
+        op.apply(dot, was_lit)
+      } else {
+        was_lit
+      }
   }
 }

@@ -8,6 +8,15 @@ pub fn Bitmap.scroll(edit self, area: Rect, right: Int, down: Int, fill_lit: Boo
   claim never allocates
   claim never panics
   claim terminates
+  claim is_drawn(old self, self, area, :replace, (x, y) => {
+    moved = if area.covers(x - right, y - down) {
+      (old self).dot(x - right, y - down)
+    } else {
+      none
+    }
+
+    some(moved else fill_lit)
+  })
 
   visible = area.intersection(@bounds())
   if visible.is_empty() { return }

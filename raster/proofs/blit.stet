@@ -107,3 +107,55 @@ proof fn Plan.whole_strips_are_done(self, before: [u64], after: [u64], strips: I
     combining_works_bit_by_bit(before[at], word, word, 0, @op, u64.max_value(), x % word_size)
   }
 }
+
+// Whether the area has been filled in strips `first..end`, and no other dot has changed.
+spec fn strips_are_filled(
+  before: [u64],
+  after: [u64],
+  height: Int,
+  columns: Span,
+  rows: Span,
+  op: Op,
+  first: Int,
+  end: Int,
+) -> Bool {
+  every x: Int, y: Int {
+    was_lit = dot_in(before, height, x, y)
+    is_covered = columns.covers(x) and rows.covers(y) and first <= x / word_size < end
+    dot_in(after, height, x, y) == if is_covered { op.apply(true, was_lit) } else { was_lit }
+  }
+}
+
+proof fn strip_is_filled(
+  before: [u64],
+  after: [u64],
+  height: Int,
+  columns: Span,
+  rows: Span,
+  op: Op,
+  strip: Size,
+) {
+  require columns.length > 0, first_strip(columns) <= strip < end_strip(columns)
+
+  mask = strip_mask(columns, strip)
+  start = strip * height + rows.to
+
+  require has_run(before, height, strip, rows.to, rows.length), after.size == before.size
+  require every i in 0..after.size {
+    is_in_run = start <= i < start + rows.length
+    after[i] == if is_in_run { Mixer(op, mask).mix(u64.max_value(), before[i]) } else { before[i] }
+  }
+
+  claim strips_are_filled(before, after, height, columns, rows, op, strip, strip + 1)
+
+  only_a_run_changed(before, after, height, strip, rows.to, rows.length)
+  prove every x: Int, y: Int {
+    if x >= 0 and x / word_size == strip and rows.covers(y) {
+      was_lit = dot_in(before, height, x, y)
+      dot_in(after, height, x, y)
+        == if columns.covers(x) { op.apply(true, was_lit) } else { was_lit }
+    }
+  } by {
+    mixing_works_bit_by_bit(op, mask, u64.max_value(), before[strip * height + y], x % word_size)
+  }
+}
