@@ -10,7 +10,7 @@
 // no special first or last word, and runs on vectors even for something as narrow as a letter.
 
 part band, blit, icon, scroll, tile
-part proofs/blit, proofs/layout
+part proofs/blit, proofs/icon, proofs/layout
 
 import ./op { Mixer, Op, bit, mixing_works_bit_by_bit }
 import ./rect { Rect, Span, clip }
@@ -45,6 +45,12 @@ pub spec fn Bitmap.is_lit(self, x: Int, y: Int) -> Bool { dot_in(@words, @height
 // Like `get`, for a position that may be too far away to fit in an Int.
 pub spec fn Bitmap.dot(self, x: Int, y: Int) -> Bool? {
   if @bounds().covers(x, y) { @is_lit(x, y) } else { none }
+}
+
+spec fn Bitmap.has_dark_margin(self) -> Bool {
+  every x: Int, y: Int {
+    if @is_lit(x, y) { @bounds().covers(x, y) }
+  }
 }
 
 // The layout, for words that may be in the middle of a change.
