@@ -10,7 +10,7 @@
 // no special first or last word, and runs on vectors even for something as narrow as a letter.
 
 part band, blit, icon, scroll, tile
-part proofs/blit, proofs/icon, proofs/layout
+part proofs/blit, proofs/icon, proofs/layout, proofs/tile
 
 import ./op { Mixer, Op, bit, mixing_works_bit_by_bit }
 import ./rect { Rect, Span, clip }
