@@ -10,7 +10,7 @@
 // no special first or last word, and runs on vectors even for something as narrow as a letter.
 
 part band, blit, icon, scroll, tile
-part proofs/blit, proofs/icon, proofs/layout, proofs/tile
+part proofs/band, proofs/blit, proofs/icon, proofs/layout, proofs/tile
 
 import ./op { Mixer, Op, bit, mixing_works_bit_by_bit }
 import ./rect { Rect, Span, clip }
@@ -19,9 +19,12 @@ import ./strip {
   end_strip, first_strip, replacing_whole_words_copies_them, strip_mask, word_size,
 }
 
-// The bits past the right edge are always 0, so two bitmaps are equal when their dots are.
 pub type Bitmap { pub readonly width: Size, pub readonly height: Size, words: List<u64> }
   where words.size == strip_count(width) * height
+  // The bits past the right edge are always 0.
+  claim every x: Int, y: Int {
+    if dot_in(@words, @height, x, y) { 0 <= x < @width and 0 <= y < @height }
+  }
 
 pub Bitmap is Equal
 
@@ -45,12 +48,6 @@ pub spec fn Bitmap.is_lit(self, x: Int, y: Int) -> Bool { dot_in(@words, @height
 // Like `get`, for a position that may be too far away to fit in an Int.
 pub spec fn Bitmap.dot(self, x: Int, y: Int) -> Bool? {
   if @bounds().covers(x, y) { @is_lit(x, y) } else { none }
-}
-
-spec fn Bitmap.has_dark_margin(self) -> Bool {
-  every x: Int, y: Int {
-    if @is_lit(x, y) { @bounds().covers(x, y) }
-  }
 }
 
 // The layout, for words that may be in the middle of a change.

@@ -88,9 +88,7 @@ pub fn Bitmap.draw(edit self, source: Bitmap, x: Int, y: Int, op: Op = :replace)
   claim never allocates
   claim never panics
   claim terminates
-  claim if source.has_dark_margin() {
-    is_drawn(old self, self, @bounds(), op, (column, row) => source.dot(column - x, row - y))
-  }
+  claim is_drawn(old self, self, @bounds(), op, (column, row) => source.dot(column - x, row - y))
 
   if op is :replace | :paint and @draw_icon(source, x, y, op == :replace) { return }
   @blit(source, source.bounds(), x, y, op)

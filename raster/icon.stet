@@ -9,9 +9,7 @@ const max_icon_height = 16
 // source isn't an icon, this returns false and draws nothing.
 simd fn Bitmap.draw_icon(edit self, source: Bitmap, x: Int, y: Int, is_opaque: Bool) -> Bool {
   claim result or identical(self, old self)
-  claim if result and source.has_dark_margin() {
-    is_icon_drawn(old self, self, source, x, y, is_opaque)
-  }
+  claim if result { is_icon_drawn(old self, self, source, x, y, is_opaque) }
 
   (width, height) = (source.width, source.height)
   if not (0 < width <= word_size and 0 < height <= max_icon_height) { return false }
@@ -36,7 +34,7 @@ inline fn Bitmap.put_icon<n>(edit self, source: Bitmap, x: Size, y: Size, cover:
   require 0 < source.width <= word_size, n <= source.height <= 2 * n
   require x + source.width <= @width, y + source.height <= @height
   proved require cover == 0 or every i in 0..64 { bit(cover, i) == (i < source.width) }
-  claim if source.has_dark_margin() { is_icon_drawn(old self, self, source, x, y, cover != 0) }
+  claim is_icon_drawn(old self, self, source, x, y, cover != 0)
 
   (strip, shift) = (x / word_size, x % word_size)
   rows = source.words[..source.height]

@@ -9,9 +9,7 @@ pub fn Bitmap.tile(edit self, source: Bitmap, area: Rect, x: Int, y: Int, op: Op
   claim never allocates
   claim never panics
   claim terminates
-  claim if source.has_dark_margin() {
-    is_drawn(old self, self, area, op, (column, row) => source.tiled_dot(column - x, row - y))
-  }
+  claim is_drawn(old self, self, area, op, (column, row) => source.tiled_dot(column - x, row - y))
 
   visible = area.intersection(@bounds())
   if visible.is_empty() or source.bounds().is_empty() { return }
@@ -89,11 +87,13 @@ simd fn Bitmap.tile_narrow(edit self, source: Bitmap, columns: Span, rows: Span,
   require columns.length > 0,
     columns.to + columns.length <= @width,
     rows.to + rows.length <= @height
-  claim if source.has_dark_margin() {
-    is_drawn(old self, self, Rect(columns.to, rows.to, columns.length, rows.length), op, (x, y) => {
-      source.tiled_dot(columns.source_of(x), rows.source_of(y))
-    })
-  }
+  claim is_drawn(
+    old self,
+    self,
+    Rect(columns.to, rows.to, columns.length, rows.length),
+    op,
+    (x, y) => { source.tiled_dot(columns.source_of(x), rows.source_of(y)) },
+  )
 
   period = source.width
   copies = every_nth_bit(period)
@@ -103,21 +103,17 @@ simd fn Bitmap.tile_narrow(edit self, source: Bitmap, columns: Span, rows: Span,
   var left = [u64(0); pattern_height], right = [u64(0); pattern_height], source_y = rows.from
   for top in 0..rows.length by pattern_height {
     invariant source_y == wrapped(rows.from + top, source.height)
-    invariant if source.has_dark_margin() { pattern.is_done(old @words, @words, top, 0, 0) }
+    invariant pattern.is_done(old @words, @words, top, 0, 0)
 
     count = min(rows.length - top, pattern_height)
     for y in 0..count {
       invariant source_y == wrapped(rows.from + top + y, source.height)
-      invariant if source.has_dark_margin() {
-        every k in 0..y { pattern.has_row(left[k], right[k], top + k) }
-      }
+      invariant every k in 0..y { pattern.has_row(left[k], right[k], top + k) }
 
       // The product has a copy of the row at each of those bits, and the last is cut short.
       left[y] = source.words[source_y] *% copies
       right[y] = if step == 0 { left[y] } else { (left[y] >> step) | (left[y] <<% (period - step)) }
-      proof if source.has_dark_margin() {
-        pattern.row_is_laid_out(copies, left[y], right[y], top + y)
-      }
+      proof pattern.row_is_laid_out(copies, left[y], right[y], top + y)
 
       proof next_dot_wraps(rows.from + top + y, 1, source.height)
       source_y = if source_y + 1 == source.height { 0 } else { source_y + 1 }
@@ -126,17 +122,13 @@ simd fn Bitmap.tile_narrow(edit self, source: Bitmap, columns: Span, rows: Span,
     var offset = first_offset
     for strip in first_strip(columns)..end_strip(columns) {
       invariant offset == wrapped(columns.source_of(strip * word_size), period)
-      invariant if source.has_dark_margin() {
-        pattern.is_done(old @words, @words, top, count, strip)
-      }
+      invariant pattern.is_done(old @words, @words, top, count, strip)
 
       spec before = @words
       edit target = @words[strip * @height + rows.to + top..][..count]
       next = if offset == 0 { left[..count] } else { right[..count] }
       combine(edit target, left[..count], next, offset, Mixer(op, strip_mask(columns, strip)))
-      proof if source.has_dark_margin() {
-        pattern.strip_is_done(old @words, before, @words, left, right, top, count, strip)
-      }
+      proof pattern.strip_is_done(old @words, before, @words, left, right, top, count, strip)
 
       proof next_dot_wraps(columns.source_of(strip * word_size), word_size, period)
       offset = if offset + step < period { offset + step } else { offset + step - period }

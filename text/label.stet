@@ -6,6 +6,7 @@
 // letter's. Any other first byte is too wide for a label, so that its text is left to the stencils.
 
 import ../raster/bitmap { Band, Bitmap, band_height }
+import ../raster/op { bit }
 import ../raster/strip { bits_below, word_size }
 import ./alphabet { Alphabet, ascii_size }
 import ./stencil { Stencil }
@@ -21,6 +22,21 @@ const latin_lead_byte = 0xc3
 
 // Like a stencil, but the loop can use its last row and its width straight from memory.
 type ByteGlyph { rows: [u32; 8], last_row: u64, width: u64 } where width <= too_wide
+  claim every x: Int, y: Int { x < @width or not @is_lit(x, y) }
+
+spec fn ByteGlyph.is_lit(self, x: Int, y: Int) -> Bool {
+  bit(if y == 8 { @last_row } else { u64(@rows.get(y) else 0) }, x)
+}
+
+// Puts the glyph at the band's left edge, and moves what was there to its right.
+inline fn ByteGlyph.prepend_to(self, edit band: Band) {
+  claim every x: Int, y: Int {
+    band.is_lit(x, y) == (@is_lit(x, y) or x < word_size and (old band).is_lit(x - @width, y))
+  }
+
+  for k in 0..8 { band.rows[k] = (band.rows[k] <<% @width) | @rows[k] }
+  band.last_row = (band.last_row <<% @width) | @last_row
+}
 
 pub type Labels { by_byte: List<ByteGlyph> } where by_byte.size == byte_count
 
@@ -65,12 +81,10 @@ pub inline fn Labels.paint(
 
   var band = Band.dark(), total: u64 = 0
   for byte in reverse text.bytes {
-    glyph = @by_byte[byte]
-    for k in 0..8 {
-      band.rows[k] = (band.rows[k] <<% glyph.width) | glyph.rows[k]
-    }
+    invariant every column: Int, row: Int { column < total or not band.is_lit(column, row) }
 
-    band.last_row = (band.last_row <<% glyph.width) | glyph.last_row
+    glyph = @by_byte[byte]
+    glyph.prepend_to(edit band)
     total += glyph.width
   }
 

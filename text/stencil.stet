@@ -2,7 +2,7 @@
 // target is written once, however many letters it holds.
 
 import ../raster/bitmap { Band, Bitmap, band_height }
-import ../raster/op { Mixer, Op }
+import ../raster/op { Op, bit }
 import ../raster/rect { Span }
 import ../raster/strip { Shift, bits_below, word_size }
 import ./alphabet { Alphabet, ascii_size }
@@ -16,7 +16,16 @@ pub fn suits_stencils(glyph: Bitmap) -> Bool {
 }
 
 // One band of a glyph. Any rows below the glyph's last are dark.
-pub data Stencil { rows: [u32; 8], last_row: u32, width: u32 } where width <= max_stencil_width
+pub type Stencil {
+  pub readonly rows: [u32; 8],
+  pub readonly last_row: u32,
+  pub readonly width: u32,
+} where width <= max_stencil_width
+  claim every x: Int, y: Int { x < @width or not @is_lit(x, y) }
+
+pub spec fn Stencil.is_lit(self, x: Int, y: Int) -> Bool {
+  bit(if y == 8 { @last_row } else { @rows.get(y) else 0 }, x)
+}
 
 pub fn Stencil.new(glyph: Bitmap, top: Size) -> Stencil {
   require glyph.width <= max_stencil_width
@@ -27,6 +36,9 @@ pub fn Stencil.new(glyph: Bitmap, top: Size) -> Stencil {
 }
 
 fn row_of(glyph: Bitmap, y: Int) -> u32 {
+  require glyph.width <= max_stencil_width
+  claim every x: Int { bit(result, x) == glyph.is_lit(x, y) }
+
   if glyph.has(0, y) { u32(glyph.word(0, y)) } else { 0 }
 }
 
@@ -55,6 +67,8 @@ pub inline fn draw_band(
   var band = Band.dark(), strip: Size = x / word_size, pen: Size = x % word_size, at: Size = 0
   var limit = min(right - strip * word_size, word_size), mask = ~bits_below(pen)
   while at < text.size {
+    invariant limit == min(right - strip * word_size, word_size)
+
     var number = Int(text[at])
     if number < ascii_size { at += 1 } else { (number, at) = alphabet.read(text, at) }
 
@@ -65,12 +79,12 @@ pub inline fn draw_band(
       if right - strip * word_size <= word_size { break }
 
       // The rest of this glyph starts the next strip.
-      band.mix(edit target, strip, rows, Mixer(op, mask))
+      band.mix(edit target, strip, rows, op, mask)
       (strip, pen, mask) = (strip + 1, pen - word_size, u64.max_value())
       band = stencil.band().moved_left(Int(stencil.width) - pen)
       limit = min(right - strip * word_size, word_size)
     }
   }
 
-  band.mix(edit target, strip, rows, Mixer(op, mask & bits_below(min(pen, limit))))
+  band.mix(edit target, strip, rows, op, mask & bits_below(min(pen, limit)))
 }

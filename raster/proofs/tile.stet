@@ -165,7 +165,7 @@ proof fn Pattern.row_is_laid_out(self, copies: u64, left: u64, right: u64, k: In
   step = word_size % period
   source_y = wrapped(@rows.from + k, @source.height)
 
-  require @source.has_dark_margin(), repeats_rows(copies, period, word_size)
+  require repeats_rows(copies, period, word_size)
   require left == @source.words[source_y] *% copies
   require right == if step == 0 { left } else { (left >> step) | (left <<% (period - step)) }
 
