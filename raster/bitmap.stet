@@ -113,6 +113,8 @@ const page_size = 512
 
 // Returns a copy in which each dot is a square of `factor` dots a side.
 pub fn Bitmap.scaled(self, factor: Size) -> Bitmap {
+  claim result.width == @width * factor, result.height == @height * factor
+
   var larger = Bitmap(@width * factor, @height * factor)
   for y in 0..@height {
     for x in 0..@width {

@@ -14,8 +14,27 @@ pub type Alphabet { pub readonly size: Size, page_starts: List<u32>, numbers: Li
   claim @size > missing_number, @numbers.size >= page_size
   claim every i in 0..@page_starts.size { @page_starts[i] + page_size <= @numbers.size }
   claim every i in 0..@numbers.size { @numbers[i] < @size }
+  // No two pages share a place but the first, and that one stays empty.
+  claim every i in 0..page_size { @numbers[i] == missing_number }
+  claim every j in 0..@page_starts.size {
+    (@page_starts[j] == 0 or @page_starts[j] >= page_size) and every i in 0..j {
+      @page_starts[i] == 0 or (Int(@page_starts[i]) - @page_starts[j]).abs() >= page_size
+    }
+  }
+
+// `number_of`, for claims.
+pub spec fn Alphabet.number(self, code: Int) -> Int {
+  claim 0 <= result < @size
+
+  if 0 <= code < ascii_size { return code }
+  start = @page_starts.get(code / page_size) else return missing_number
+  if code < 0 { missing_number } else { @numbers[start + code % page_size] }
+}
 
 pub fn Alphabet.new() -> Alphabet {
+  claim result.size == missing_number + 1
+  claim every code: Size { result.number(code) == min(code, missing_number) }
+
   Alphabet {
     size: missing_number + 1,
     page_starts: [],
@@ -26,6 +45,10 @@ pub fn Alphabet.new() -> Alphabet {
 // Gives the next number to a character.
 pub fn Alphabet.add(edit self, character: Char) {
   require Int(character) >= ascii_size
+  claim @size == old @size + 1
+  claim every code: Size {
+    @number(code) == if code == Int(character) { old @size } else { (old self).number(code) }
+  }
 
   page = Int(character) / page_size
   @page_starts.grow_to(page + 1, 0)
@@ -40,6 +63,7 @@ pub fn Alphabet.add(edit self, character: Char) {
 
 pub inline fn Alphabet.number_of(self, code: Size) -> Size {
   claim result < @size
+  claim result == @number(code)
   claim if code < ascii_size { result == code }
 
   if code < ascii_size { return code }

@@ -19,6 +19,16 @@ pub type Font {
 }
   claim @glyphs.size == @alphabet.size
   claim every i in 0..@bands.size { @bands[i].size == @alphabet.size }
+  claim every glyph in @glyphs { glyph.height == @height }
+  // The stencils and the labels have the same dots as the glyphs.
+  claim @bands.is_empty() or @bands.size == @height.ceil_div(band_height)
+  claim every band, stencils in @bands {
+    every number, stencil in stencils { stencil.shows(@glyphs[number], band * band_height) }
+  }
+  claim if @labels is some(labels) { @bands.size == 1 and labels.agree_with(@bands[0], @alphabet) }
+
+// `glyph`, for claims.
+spec fn Font.glyph_of(self, code: Int) -> Bitmap { @glyphs[@alphabet.number(code)] }
 
 pub data WrongHeight { character: Char }
 
@@ -30,11 +40,26 @@ WrongHeight is Shown {
 
 // `missing` is drawn for any character that has no glyph, and sets the height that all must have.
 pub fn Font.new(glyphs: Map<Char, Bitmap>, missing: Bitmap) -> Font fails WrongHeight {
+  claim fails == any _, glyph in glyphs { glyph.height != missing.height }
+  claim if succeeds {
+    result.height == missing.height and every character: Char {
+      result.glyph_of(Int(character)) == (glyphs.get(character) else missing)
+    }
+  }
+
   other_count = glyphs.count((character, _) => Int(character) >= ascii_size)
   var alphabet = Alphabet(), numbered = List<Bitmap>()
   numbered.reserve(missing_number + 1 + other_count)
   numbered.grow_to(missing_number + 1, missing)
   for character, glyph in glyphs {
+    invariant numbered.size == alphabet.size and numbered[missing_number] == missing
+    invariant every each in numbered { each.height == missing.height }
+    invariant every code in ascii_size..0x11_0000 { alphabet.number(code) >= missing_number }
+    invariant every other: Char {
+      numbered[alphabet.number(Int(other))]
+        == if _rest.has(other) { missing } else { glyphs.get(other) else missing }
+    }
+
     if glyph.height != missing.height { fail WrongHeight { character } }
     if Int(character) < ascii_size {
       numbered[Int(character)] = glyph
@@ -49,6 +74,8 @@ pub fn Font.new(glyphs: Map<Char, Bitmap>, missing: Bitmap) -> Font fails WrongH
 
 fn font_of(take alphabet: Alphabet, take glyphs: List<Bitmap>) -> Font {
   require glyphs.size == alphabet.size
+  proved require every glyph in glyphs { glyph.height == glyphs[missing_number].height }
+  claim identical(result.alphabet, alphabet), result.glyphs == glyphs
 
   height = glyphs[missing_number].height
   band_count = if glyphs.all(suits_stencils) { height.ceil_div(band_height) } else { 0 }
@@ -59,6 +86,8 @@ fn font_of(take alphabet: Alphabet, take glyphs: List<Bitmap>) -> Font {
 }
 
 pub fn Font.glyph(self, character: Char) -> read Bitmap {
+  claim result == @glyph_of(Int(character)), result.height == @height
+
   @glyphs[@alphabet.number_of(Int(character))]
 }
 

@@ -40,8 +40,28 @@ inline fn ByteGlyph.prepend_to(self, edit band: Band) {
 
 pub type Labels { by_byte: List<ByteGlyph> } where by_byte.size == byte_count
 
+// Whether each byte has the glyph that the top of this file describes.
+pub spec fn Labels.agree_with(self, stencils: [Stencil], alphabet: Alphabet) -> Bool {
+  opaque
+  stencils.size == alphabet.size and every byte, glyph in @by_byte {
+    if byte < first_lead_byte {
+      code = if byte < 0x80 { byte } else { 0xc0 + byte - 0x80 }
+      glyph.is_copy_of(stencils[alphabet.number(code)])
+    } else if byte == latin_lead_byte {
+      glyph.width == 0
+    } else {
+      glyph.width == too_wide
+    }
+  }
+}
+
+spec fn ByteGlyph.is_copy_of(self, stencil: Stencil) -> Bool {
+  @width == stencil.width and @rows == stencil.rows and @last_row == stencil.last_row
+}
+
 pub fn Labels.new(stencils: [Stencil], alphabet: Alphabet) -> Labels {
   require stencils.size == alphabet.size
+  claim result.agree_with(stencils, alphabet)
 
   Labels {
     by_byte: List.filled_by(byte_count, byte => {

@@ -27,8 +27,17 @@ pub spec fn Stencil.is_lit(self, x: Int, y: Int) -> Bool {
   bit(if y == 8 { @last_row } else { @rows.get(y) else 0 }, x)
 }
 
+// Whether this is the band of the glyph that starts at row `top`.
+pub spec fn Stencil.shows(self, glyph: Bitmap, top: Int) -> Bool {
+  opaque
+  @width == glyph.width and every x: Int, y: Int {
+    @is_lit(x, y) == (0 <= y < band_height and glyph.is_lit(x, top + y))
+  }
+}
+
 pub fn Stencil.new(glyph: Bitmap, top: Size) -> Stencil {
   require glyph.width <= max_stencil_width
+  claim result.shows(glyph, top)
 
   var rows = [u32(0); 8]
   for k in 0..8 { rows[k] = row_of(glyph, top + k) }
