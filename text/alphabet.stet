@@ -76,7 +76,15 @@ pub inline fn Alphabet.number_of(self, code: Size) -> Size {
 pub inline fn Alphabet.read(self, text: [u8], at: Size) -> (Size, Size) {
   require at < text.size
   claim result.0 < @size, at < result.1 <= text.size
+  claim if is_utf8(text[at..]) {
+    codes = utf8_chars(text[at..])
+    codes.size > 0
+      and result.0 == @number(codes[0])
+      and is_utf8(text[result.1..])
+      and utf8_chars(text[result.1..]) == codes[1..]
+  }
 
+  proof if is_utf8(text[at..]) { first_character(text, at) }
   lead = Int(text[at])
   if lead < ascii_size { return (lead, at + 1) }
   if 0xc2 <= lead < 0xe0 and at + 1 < text.size {
@@ -85,4 +93,15 @@ pub inline fn Alphabet.read(self, text: [u8], at: Size) -> (Size, Size) {
 
   (character, size) = text.decode_char(at) else return (missing_number, at + 1)
   (@number_of(Int(character)), at + size)
+}
+
+pub proof fn first_character(text: [u8], at: Int) {
+  require 0 <= at < text.size, is_utf8(text[at..])
+
+  next = at + utf8_width(text[at])
+  claim utf8_whole(text, at), next <= text.size, is_utf8(text[next..])
+  claim utf8_chars(text[at..]) == [utf8_point(text, at)] + utf8_chars(text[next..])
+
+  utf8_rest(text[at..])
+  unfold utf8_chars(text[at..])
 }

@@ -1,11 +1,13 @@
 // Fonts, and lines of text.
 
-import ../raster/bitmap { Bitmap, band_height }
+part proofs/font
+
+import ../raster/bitmap { Bitmap, band_height, is_drawn }
 import ../raster/op { Op }
 import ../raster/rect { Rect, Span }
 import ./alphabet { Alphabet, ascii_size, missing_number }
 import ./label { Labels }
-import ./stencil { Stencil, draw_band, suits_stencils }
+import ./stencil { Stencil, band_dot, draw_band, suits_stencils }
 
 // Glyphs are drawn edge to edge, so each includes the gap that follows it. A line of text is then a
 // solid rectangle, and an operation such as :negative leaves no stripes in it.
@@ -100,6 +102,17 @@ pub fn Font.width_of(self, text: Str) -> Size {
   width
 }
 
+// What a line of text is: the glyphs of these code points, edge to edge. Returns one of its dots,
+// or none if that's outside the line.
+spec fn Font.line_dot(self, codes: [Int], x: Int, y: Int) -> Bool? {
+  decreases codes.size
+  claim if x < 0 or not 0 <= y < @height { result is none }
+
+  if codes.is_empty() { return none }
+  glyph = @glyph_of(codes[0])
+  if x < glyph.width { glyph.dot(x, y) } else { @line_dot(codes[1..], x - glyph.width, y) }
+}
+
 // Draws one line of text, with its top left corner at (x, y).
 pub fn Font.draw(self, edit target: Bitmap, text: Str, x: Int, y: Int, op: Op = :paint) {
   claim never allocates
@@ -157,6 +170,15 @@ simd fn Font.paint_clipped_label(
 
 // Draws any text, in any font, under any operation.
 simd fn Font.draw_line(self, edit target: Bitmap, text: Str, window: Rect, x: Int, y: Int, op: Op) {
+  spec codes = utf8_chars(text)
+  claim is_drawn(
+    old target,
+    target,
+    window,
+    op,
+    (column, row) => @line_dot(codes, column - x, row - y),
+  )
+
   shown = window.intersection(target.bounds()).intersection(Rect(0, y, target.width, @height))
   if shown.is_empty() { return }
   right = shown.x + shown.width
@@ -165,6 +187,17 @@ simd fn Font.draw_line(self, edit target: Bitmap, text: Str, window: Rect, x: In
   // stencils.
   var pen = x, at: Size = 0
   while at < text.size and pen < right and (pen < shown.x or @bands.is_empty()) {
+    invariant x <= pen and at <= text.size and is_utf8(text.bytes[at..])
+    invariant is_drawn(old target, target, shown, op, (column, row) => {
+      if column < pen { @line_dot(codes, column - x, row - y) } else { none }
+    })
+
+    invariant every column: Int, row: Int {
+      column < pen
+        or @line_dot(codes, column - x, row - y)
+          == @line_dot(utf8_chars(text.bytes[at..]), column - pen, row - y)
+    }
+
     (number, next) = @alphabet.read(text, at)
     glyph = @glyphs[number]
     if pen + glyph.width > shown.x { target.draw_clipped(glyph, shown, pen, y, op) }
@@ -173,11 +206,20 @@ simd fn Font.draw_line(self, edit target: Bitmap, text: Str, window: Rect, x: In
 
   if at >= text.size or pen >= right { return }
   for band, stencils in @bands {
+    invariant is_drawn(old target, target, shown, op, (column, row) => {
+      if column < pen or row < y + band * band_height {
+        @line_dot(codes, column - x, row - y)
+      } else {
+        none
+      }
+    })
+
     top = y + band * band_height
     first = max(top, shown.y)
     end = min(top + band_height, shown.y + shown.height)
     if first >= end { continue }
     rows = Span { from: first - top, to: first, length: end - first }
+    proof @band_is_part_of_line(band, utf8_chars(text.bytes[at..]), pen, y, rows)
     draw_band(edit target, stencils, @alphabet, text.bytes[at..], pen, right, rows, op)
   }
 }

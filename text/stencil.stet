@@ -1,11 +1,11 @@
 // Draws text one band of rows at a time. Its glyphs are gathered in registers, so each word of the
 // target is written once, however many letters it holds.
 
-import ../raster/bitmap { Band, Bitmap, band_height }
+import ../raster/bitmap { Band, Bitmap, band_height, is_drawn }
 import ../raster/op { Op, bit }
-import ../raster/rect { Span }
+import ../raster/rect { Rect, Span }
 import ../raster/strip { Shift, bits_below, word_size }
-import ./alphabet { Alphabet, ascii_size }
+import ./alphabet { Alphabet, ascii_size, first_character }
 
 const max_stencil_width = 32
 const max_stencil_height = 5 * band_height
@@ -52,9 +52,28 @@ fn row_of(glyph: Bitmap, y: Int) -> u32 {
 }
 
 pub inline fn Stencil.band(self) -> Band {
+  claim every x: Int, y: Int { result.is_lit(x, y) == @is_lit(x, y) }
+
   var rows = [u64(0); 8]
   for k in 0..8 { rows[k] = @rows[k] }
   Band { rows, last_row: @last_row }
+}
+
+// Returns a dot of one band of a line of characters, or none if it's past either end.
+pub spec fn band_dot(
+  stencils: [Stencil],
+  alphabet: Alphabet,
+  codes: [Int],
+  x: Int,
+  y: Int,
+) -> Bool? {
+  require stencils.size == alphabet.size
+  decreases codes.size
+
+  if codes.is_empty() or x < 0 { return none }
+  stencil = stencils[alphabet.number(codes[0])]
+  if x < stencil.width { return stencil.is_lit(x, y) }
+  band_dot(stencils, alphabet, codes[1..], x - stencil.width, y)
 }
 
 // Draws one band of a line of text, from x up to `right`. `stencils` has that band of each of the
@@ -71,19 +90,55 @@ pub inline fn draw_band(
 ) {
   require stencils.size == alphabet.size, stencils.size > ascii_size, x < right <= target.width
   require rows.from + rows.length <= band_height, rows.to + rows.length <= target.height
+  proved require is_utf8(text)
+  spec codes = utf8_chars(text)
+  spec window = Rect(x, rows.to, right - x, rows.length)
+  claim is_drawn(old target, target, window, op, (column, row) => {
+    band_dot(stencils, alphabet, codes, column - x, rows.source_of(row))
+  })
 
   // The band lines up with one strip of the target, and `pen` and `limit` count from its edge.
   var band = Band.dark(), strip: Size = x / word_size, pen: Size = x % word_size, at: Size = 0
   var limit = min(right - strip * word_size, word_size), mask = ~bits_below(pen)
   while at < text.size {
-    invariant limit == min(right - strip * word_size, word_size)
+    spec edge = strip * word_size
 
+    invariant limit == min(right - edge, word_size) and pen < word_size and x <= edge + pen
+    invariant at <= text.size and is_utf8(text[at..])
+    invariant every i in 0..64 { bit(mask, i) == (edge + i >= x) }
+
+    // The line is on the target up to the edge, in the band up to the pen, and then still to come.
+    invariant is_drawn(old target, target, window, op, (column, row) => {
+      if column < edge {
+        band_dot(stencils, alphabet, codes, column - x, rows.source_of(row))
+      } else {
+        none
+      }
+    })
+
+    invariant every column: Int, k: Int {
+      dot = band_dot(stencils, alphabet, codes, column - x, k)
+      if column >= edge + pen {
+        not band.is_lit(column - edge, k)
+          and dot == band_dot(stencils, alphabet, utf8_chars(text[at..]), column - edge - pen, k)
+      } else {
+        column < max(edge, x) or dot == band.is_lit(column - edge, k)
+      }
+    }
+
+    proof first_character(text, at)
     var number = Int(text[at])
     if number < ascii_size { at += 1 } else { (number, at) = alphabet.read(text, at) }
 
     stencil = stencils[number]
     band = band.union(stencil.band().moved_right(pen))
     pen += Int(stencil.width)
+    prove every column: Int, k: Int {
+      if max(edge, x) <= column < edge + min(pen, word_size) {
+        band_dot(stencils, alphabet, codes, column - x, k) == band.is_lit(column - edge, k)
+      }
+    }
+
     if pen >= limit {
       if right - strip * word_size <= word_size { break }
 
@@ -93,6 +148,19 @@ pub inline fn draw_band(
       band = stencil.band().moved_left(Int(stencil.width) - pen)
       limit = min(right - strip * word_size, word_size)
     }
+  }
+
+  spec end = strip * word_size + min(pen, limit)
+  prove at < text.size or utf8_chars(text[at..]).is_empty()
+  prove every column: Int, k: Int {
+    if max(strip * word_size, x) <= column < end {
+      band_dot(stencils, alphabet, codes, column - x, k)
+        == band.is_lit(column - strip * word_size, k)
+    }
+  }
+
+  prove every column: Int, k: Int {
+    if end <= column < right { band_dot(stencils, alphabet, codes, column - x, k) is none }
   }
 
   band.mix(edit target, strip, rows, op, mask & bits_below(min(pen, limit)))
