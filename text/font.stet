@@ -6,7 +6,7 @@ import ../raster/bitmap { Bitmap, band_height, is_drawn }
 import ../raster/op { Op }
 import ../raster/rect { Rect, Span }
 import ./alphabet { Alphabet, ascii_size, missing_number }
-import ./label { Labels }
+import ./label { Labels, too_wide }
 import ./stencil { Stencil, band_dot, draw_band, suits_stencils }
 
 // Glyphs are drawn edge to edge, so each includes the gap that follows it. A line of text is then a
@@ -113,11 +113,31 @@ spec fn Font.line_dot(self, codes: [Int], x: Int, y: Int) -> Bool? {
   if x < glyph.width { glyph.dot(x, y) } else { @line_dot(codes[1..], x - glyph.width, y) }
 }
 
+spec fn Font.has_drawn(
+  self,
+  before: Bitmap,
+  after: Bitmap,
+  text: Str,
+  window: Rect,
+  x: Int,
+  y: Int,
+  op: Op,
+) -> Bool {
+  is_drawn(
+    before,
+    after,
+    window,
+    op,
+    (column, row) => @line_dot(utf8_chars(text), column - x, row - y),
+  )
+}
+
 // Draws one line of text, with its top left corner at (x, y).
 pub fn Font.draw(self, edit target: Bitmap, text: Str, x: Int, y: Int, op: Op = :paint) {
   claim never allocates
   claim never panics
   claim terminates
+  claim @has_drawn(old target, target, text, target.bounds(), x, y, op)
 
   if op == :paint and @paint_label(edit target, text, x, y) { return }
   @draw_line(edit target, text, target.bounds(), x, y, op)
@@ -136,6 +156,7 @@ pub fn Font.draw_clipped(
   claim never allocates
   claim never panics
   claim terminates
+  claim @has_drawn(old target, target, text, window, x, y, op)
 
   // A label can be cut on its right, but the window has to hold its left edge and all of its rows.
   line = window.intersection(Rect(x, y, Int.max_value(), @height))
@@ -152,6 +173,12 @@ pub fn Font.draw_clipped(
 
 // These two differ only in that the first has no more arguments than fit in registers.
 simd fn Font.paint_label(self, edit target: Bitmap, text: Str, x: Int, y: Int) -> Bool {
+  claim result or identical(target, old target)
+  claim if result {
+    @has_drawn(old target, target, text, target.bounds(), x, y, :paint)
+  }
+
+  proof @label_is_the_line(text, x, y)
   @labels is some(labels) and labels.paint(edit target, text, x, y, Int.max_value())
 }
 
@@ -164,21 +191,20 @@ simd fn Font.paint_clipped_label(
   room: Int,
 ) -> Bool {
   require room > 0
+  claim result or identical(target, old target)
+  claim if result {
+    @has_drawn(old target, target, text, Rect(x, y, room, @height), x, y, :paint)
+  }
 
+  proof @label_is_the_line(text, x, y)
   @labels is some(labels) and labels.paint(edit target, text, x, y, room)
 }
 
 // Draws any text, in any font, under any operation.
 simd fn Font.draw_line(self, edit target: Bitmap, text: Str, window: Rect, x: Int, y: Int, op: Op) {
-  spec codes = utf8_chars(text)
-  claim is_drawn(
-    old target,
-    target,
-    window,
-    op,
-    (column, row) => @line_dot(codes, column - x, row - y),
-  )
+  claim @has_drawn(old target, target, text, window, x, y, op)
 
+  spec codes = utf8_chars(text)
   shown = window.intersection(target.bounds()).intersection(Rect(0, y, target.width, @height))
   if shown.is_empty() { return }
   right = shown.x + shown.width

@@ -5,16 +5,18 @@
 // to ÿ all start with the same byte, which is given an empty glyph, and their second byte gets the
 // letter's. Any other first byte is too wide for a label, so that its text is left to the stencils.
 
+part proofs/label
+
 import ../raster/bitmap { Band, Bitmap, band_height }
 import ../raster/op { bit }
 import ../raster/strip { bits_below, word_size }
-import ./alphabet { Alphabet, ascii_size }
-import ./stencil { Stencil }
+import ./alphabet { Alphabet, ascii_size, first_character }
+import ./stencil { Stencil, band_dot }
 
 // A longer text is seldom narrow enough, so it isn't tried.
 const max_label_size = 14
 
-const too_wide = word_size - 1
+pub const too_wide = word_size - 1
 
 const byte_count = 256
 const first_lead_byte = 0xc0
@@ -80,6 +82,23 @@ pub fn Labels.new(stencils: [Stencil], alphabet: Alphabet) -> Labels {
   }
 }
 
+pub spec fn Labels.width_of(self, bytes: [u8]) -> Int {
+  decreases bytes.size
+  claim result >= 0
+
+  if bytes.is_empty() { 0 } else { @by_byte[bytes[0]].width + @width_of(bytes[1..]) }
+}
+
+// Returns a dot of the bytes' glyphs, laid edge to edge.
+pub spec fn Labels.is_lit(self, bytes: [u8], x: Int, y: Int) -> Bool {
+  decreases bytes.size
+  claim if result { 0 <= x < @width_of(bytes) and 0 <= y < band_height }
+
+  if bytes.is_empty() { return false }
+  glyph = @by_byte[bytes[0]]
+  glyph.is_lit(x, y) or @is_lit(bytes[1..], x - glyph.width, y)
+}
+
 // Lights the dots of the text's first `room` columns, and returns true. If the text isn't a label,
 // or its band doesn't start on the target and fit in its height, this returns false and draws
 // nothing.
@@ -92,6 +111,13 @@ pub inline fn Labels.paint(
   room: Int,
 ) -> Bool {
   require room > 0
+  claim result or identical(target, old target)
+  claim if result {
+    @width_of(text.bytes) < too_wide and every column: Int, row: Int {
+      is_painted = column < min(x + room, target.width) and @is_lit(text.bytes, column - x, row - y)
+      target.is_lit(column, row) == ((old target).is_lit(column, row) or is_painted)
+    }
+  }
 
   if text.size > max_label_size
       or not 0 <= x < target.width
@@ -100,8 +126,11 @@ pub inline fn Labels.paint(
   }
 
   var band = Band.dark(), total: u64 = 0
-  for byte in reverse text.bytes {
-    invariant every column: Int, row: Int { column < total or not band.is_lit(column, row) }
+  for at, byte in reverse text.bytes {
+    invariant total == @width_of(text.bytes[at..])
+    invariant every column: Int, row: Int {
+      band.is_lit(column, row) == (column < word_size and @is_lit(text.bytes[at..], column, row))
+    }
 
     glyph = @by_byte[byte]
     glyph.prepend_to(edit band)

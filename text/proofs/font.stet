@@ -29,3 +29,18 @@ proof fn Font.band_is_part_of_line(self, band: Int, codes: [Int], x: Int, y: Int
     @band_has_the_dot(band, codes, column - x, rows.source_of(row))
   }
 }
+
+proof fn Font.label_is_the_line(self, text: [u8], x: Int, y: Int) {
+  require is_utf8(text)
+  claim every column: Int, row: Int {
+    if @labels is some(labels) and labels.width_of(text) < too_wide {
+      labels.is_lit(text, column - x, row - y)
+        == (@line_dot(utf8_chars(text), column - x, row - y) == true)
+    }
+  } by {
+    if @labels is some(labels) and labels.width_of(text) < too_wide and 0 <= row - y < band_height {
+      labels.bytes_have_the_dot(@bands[0], @alphabet, text, column - x, row - y)
+      @band_has_the_dot(0, utf8_chars(text), column - x, row - y)
+    }
+  }
+}
