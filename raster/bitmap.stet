@@ -10,7 +10,7 @@
 // no special first or last word, and runs on vectors even for something as narrow as a letter.
 
 part band, blit, icon, scroll, tile
-part proofs/band, proofs/blit, proofs/icon, proofs/layout, proofs/tile
+part proofs/band, proofs/blit, proofs/count, proofs/icon, proofs/layout, proofs/tile
 
 import ./op { Mixer, Op, bit, mixing_works_bit_by_bit }
 import ./rect { Rect, Span, clip }
@@ -99,12 +99,28 @@ pub fn Bitmap.word(self, strip: Int, y: Int) -> u64 {
 }
 
 pub simd fn Bitmap.count_lit(self) -> Int {
+  claim result == @lit_dots(@width, @height)
+
   var count = 0
   for page in reverse 0..@words.size.ceil_div(page_size) {
-    for word in @words[page * page_size..].first_items(page_size) { count += word.count_ones() }
+    invariant count == ones_in(@words[min(page * page_size, @words.size)..])
+
+    spec later = count
+    words = @words[page * page_size..].first_items(page_size)
+    for at, word in words {
+      invariant count == later + ones_in(words[..at])
+
+      count += word.count_ones()
+    }
   }
 
+  proof @ones_are_lit_dots()
   count
+}
+
+// Returns how many dots are lit in the top left corner of this size.
+spec fn Bitmap.lit_dots(self, width: Int, height: Int) -> Int {
+  range_list(0, height).sum(y => range_list(0, width).count(x => @is_lit(x, y)))
 }
 
 // A frame or two is about as large as a processor's first cache. Blits go forward, and leave a
