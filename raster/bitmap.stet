@@ -10,7 +10,7 @@
 // no special first or last word, and runs on vectors even for something as narrow as a letter.
 
 part band, blit, icon, scroll, tile
-part proofs/band, proofs/blit, proofs/count, proofs/icon, proofs/layout, proofs/tile
+part proofs/band, proofs/blit, proofs/count, proofs/icon, proofs/layout, proofs/picture, proofs/tile
 
 import ./op { Mixer, Op, bit, mixing_works_bit_by_bit }
 import ./rect { Rect, Span, clip }
@@ -129,11 +129,17 @@ const page_size = 512
 
 // Returns a copy in which each dot is a square of `factor` dots a side.
 pub fn Bitmap.scaled(self, factor: Size) -> Bitmap {
-  claim result.width == @width * factor, result.height == @height * factor
+  claim @scales_to(result, factor)
 
   var larger = Bitmap(@width * factor, @height * factor)
   for y in 0..@height {
+    invariant @is_scaled_before(larger, factor, 0, y)
+
     for x in 0..@width {
+      invariant @is_scaled_before(larger, factor, x, y)
+
+      proof square_holds_its_dots(x, factor)
+      proof square_holds_its_dots(y, factor)
       if @get(x, y) == true {
         larger.fill(Rect(x * factor, y * factor, factor, factor), :set)
       }
@@ -141,6 +147,14 @@ pub fn Bitmap.scaled(self, factor: Size) -> Bitmap {
   }
 
   larger
+}
+
+pub spec fn Bitmap.scales_to(self, larger: Bitmap, factor: Int) -> Bool {
+  larger.width == @width * factor and larger.height == @height * factor and every x: Int, y: Int {
+    if larger.bounds().covers(x, y) {
+      factor > 0 and larger.is_lit(x, y) == @is_lit(x / factor, y / factor)
+    }
+  }
 }
 
 // Lines and columns are counted from 1.
@@ -157,6 +171,17 @@ BadPicture is Shown {
 
 // Reads a picture that has a line for each row, with # for a lit dot and . for a dark one.
 pub fn Bitmap.parse(picture: Str) -> Bitmap fails BadPicture {
+  spec lines = picture.lines()
+  claim succeeds == every line in lines {
+    line.size == lines[0].size and every c in line.bytes { c == '#' or c == '.' }
+  }
+
+  claim if succeeds {
+    result.height == lines.size and every y, line in lines {
+      result.width == line.size and every x, c in line.bytes { result.is_lit(x, y) == (c == '#') }
+    }
+  }
+
   rows = picture.lines()
   width = rows.first()?.size else 0
   for y, row in rows {
@@ -166,7 +191,14 @@ pub fn Bitmap.parse(picture: Str) -> Bitmap fails BadPicture {
 
   var bitmap = Bitmap(width, rows.size)
   for y, row in rows {
-    for x, c in row.bytes { bitmap.set(x, y, c == '#') }
+    invariant every done in 0..y { bitmap.has_row(done, rows[done].bytes) }
+
+    for x, c in row.bytes {
+      invariant every done in 0..y { bitmap.has_row(done, rows[done].bytes) }
+      invariant bitmap.has_row(y, row.bytes[..x])
+
+      bitmap.set(x, y, c == '#')
+    }
   }
 
   bitmap

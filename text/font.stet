@@ -96,17 +96,30 @@ pub fn Font.glyph(self, character: Char) -> read Bitmap {
 // Returns how many dots wide the text is, with the gap after its last character.
 pub fn Font.width_of(self, text: Str) -> Size {
   claim never allocates
+  claim result == @line_width(utf8_chars(text))
 
   var width: Size = 0
-  for character in text.chars { width += @glyph(character).width }
+  for character in text.chars {
+    invariant width + @line_width(utf8_chars(_rest)) == @line_width(utf8_chars(text))
+
+    width += @glyph(character).width
+  }
+
   width
+}
+
+spec fn Font.line_width(self, codes: [Int]) -> Int {
+  decreases codes.size
+  claim result >= 0
+
+  if codes.is_empty() { 0 } else { @glyph_of(codes[0]).width + @line_width(codes[1..]) }
 }
 
 // What a line of text is: the glyphs of these code points, edge to edge. Returns one of its dots,
 // or none if that's outside the line.
 spec fn Font.line_dot(self, codes: [Int], x: Int, y: Int) -> Bool? {
   decreases codes.size
-  claim if x < 0 or not 0 <= y < @height { result is none }
+  claim (result is not none) == (0 <= x < @line_width(codes) and 0 <= y < @height)
 
   if codes.is_empty() { return none }
   glyph = @glyph_of(codes[0])
@@ -253,6 +266,8 @@ simd fn Font.draw_line(self, edit target: Bitmap, text: Str, window: Rect, x: In
 // Returns the text as a bitmap of its own. Text that's drawn often, such as a notice, is quicker to
 // blit from there than to draw a character at a time.
 pub fn Font.render(self, text: Str) -> Bitmap {
+  claim every x: Int, y: Int { result.dot(x, y) == @line_dot(utf8_chars(text), x, y) }
+
   var bitmap = Bitmap(@width_of(text), @height)
   @draw(edit bitmap, text, 0, 0)
   bitmap
@@ -260,5 +275,7 @@ pub fn Font.render(self, text: Str) -> Bitmap {
 
 // Returns the font with each dot made a square of `factor` dots a side.
 pub fn Font.scaled(self, factor: Size) -> Font {
+  claim every code: Size { @glyph_of(code).scales_to(result.glyph_of(code), factor) }
+
   font_of(@alphabet, @glyphs.map(glyph => glyph.scaled(factor)))
 }

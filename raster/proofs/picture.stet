@@ -1,0 +1,23 @@
+// What the loops that make a new bitmap have done so far.
+
+part of bitmap
+
+spec fn Bitmap.has_row(self, y: Int, line: [u8]) -> Bool {
+  every x in 0..line.size { @is_lit(x, y) == (line[x] == '#') }
+}
+
+// Whether `larger` has a square for each lit dot that comes before (x, y), and nothing else.
+spec fn Bitmap.is_scaled_before(self, larger: Bitmap, factor: Int, x: Int, y: Int) -> Bool {
+  factor <= 0 or every column: Size, row: Size {
+    (from_x, from_y) = (column / factor, row / factor)
+    larger.is_lit(column, row)
+      == ((from_y < y or from_y == y and from_x < x) and @is_lit(from_x, from_y))
+  }
+}
+
+proof fn square_holds_its_dots(at: Int, factor: Int) {
+  require at >= 0
+  claim factor <= 0 or every dot: Size {
+    (dot / factor == at) == (at * factor <= dot < at * factor + factor)
+  }
+}
