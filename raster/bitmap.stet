@@ -28,6 +28,20 @@ pub type Bitmap { pub readonly width: Size, pub readonly height: Size, words: Li
 
 pub Bitmap is Equal
 
+// `==` compares words, which comes to the same as comparing dots.
+pub proof fn same_dots_are_equal(a: Bitmap, b: Bitmap) {
+  require a.bounds() == b.bounds(), every x: Int, y: Int { a.dot(x, y) == b.dot(x, y) }
+  claim a == b
+
+  prove every at in 0..a.words.size { a.words[at] == b.words[at] } by {
+    (strip, y) = (at / a.height, at % a.height)
+    quotient_bound(at, a.height, strip_count(a.width))
+    word_has_dots(a, strip, y)
+    word_has_dots(b, strip, y)
+    same_bits_are_equal(a.words[at], b.words[at])
+  }
+}
+
 fn strip_count(width: Size) -> Size { (width + word_size - 1) / word_size }
 
 // Returns a bitmap whose dots are all dark.

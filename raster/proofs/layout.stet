@@ -69,3 +69,18 @@ proof fn only_first_strips_changed(before: [u64], after: [u64], height: Int, str
     scaling_keeps_order(x / word_size, strips, height)
   }
 }
+
+proof fn word_has_dots(bitmap: Bitmap, strip: Int, y: Int) {
+  require 0 <= strip < strip_count(bitmap.width), 0 <= y < bitmap.height
+  claim every i in 0..64 {
+    bit(bitmap.words[strip * bitmap.height + y], i)
+      == (bitmap.dot(strip * word_size + i, y) == true)
+  }
+
+  run_has_dots(bitmap.words, bitmap.height, strip, y, 1)
+}
+
+proof fn same_bits_are_equal(a: u64, b: u64) {
+  require every i in 0..64 { bit(a, i) == bit(b, i) }
+  claim a == b by bits
+}
