@@ -52,3 +52,11 @@ test "a frame is counted and cleared whole, however its words fall into pages" {
   bitmap.fill(bitmap.bounds(), :clear)
   expect bitmap == Bitmap(128, height)
 }
+
+// The claims would all hold if a shortcut were never taken, and drawing would just be slower.
+test "a small source that's wholly on the target takes the icons' shortcut" {
+  (width, height) = each((1, 1), (9, 7), (64, 16))
+  var bitmap = Bitmap(100, 20)
+  expect bitmap.draw_icon(Bitmap(width, height), 0, 0, each(false, true))
+  expect bitmap.draw_icon(Bitmap(width, height), 100 - width, 20 - height, true)
+}

@@ -1,3 +1,5 @@
+import ./classic
+
 fn tiny() -> Font {
   glyphs = [('I', "#.\n#."), ('L', "#..\n##."), ('é', ".#.\n#..")]
   Font(
@@ -57,4 +59,17 @@ test "a window's edge may cut a letter at any dot" {
   font.draw_clipped(edit drawn, "LI", area, 1, 1, :set)
   expected.fill(area.intersection(Rect(1, 1, 5, 2)), :set)
   expect drawn == expected
+}
+
+// The claims would all hold if a shortcut were never taken, and drawing would just be slower.
+test "a short text in the built-in font is painted as a label" {
+  (font, text) = (classic.font(), each("", "B12", "Go to gate", "Jyväskylä"))
+  var board = Bitmap(100, 9)
+  expect font.paint_label(edit board, text, 0, 0)
+  expect font.paint_clipped_label(edit board, text, 99, 0, 1)
+}
+
+test "the built-in font has stencils, up to five times its size" {
+  factor = each(1..=5)
+  expect classic.font().scaled(factor).bands.size == factor
 }
