@@ -35,7 +35,6 @@ pub proof fn same_dots_are_equal(a: Bitmap, b: Bitmap) {
 
   prove every at in 0..a.words.size { a.words[at] == b.words[at] } by {
     (strip, y) = (at / a.height, at % a.height)
-    quotient_bound(at, a.height, strip_count(a.width))
     word_has_dots(a, strip, y)
     word_has_dots(b, strip, y)
     same_bits_are_equal(a.words[at], b.words[at])
@@ -56,7 +55,7 @@ pub fn Bitmap.bounds(self) -> Rect { Rect(0, 0, @width, @height) }
 
 pub fn Bitmap.has(self, x: Int, y: Int) -> Bool { 0 <= x < @width and 0 <= y < @height }
 
-// What claims say of a bitmap, they say in terms of this. `get` and `word` read the same dots.
+// Claims describe a picture by this. It's what `get` and `word` read, and is false off the bitmap.
 pub spec fn Bitmap.is_lit(self, x: Int, y: Int) -> Bool { dot_in(@words, @height, x, y) }
 
 // Like `get`, for a position that may be too far away to fit in an Int.
@@ -147,13 +146,9 @@ pub fn Bitmap.scaled(self, factor: Size) -> Bitmap {
 
   var larger = Bitmap(@width * factor, @height * factor)
   for y in 0..@height {
-    invariant @is_scaled_before(larger, factor, 0, y)
-
     for x in 0..@width {
       invariant @is_scaled_before(larger, factor, x, y)
 
-      proof square_holds_its_dots(x, factor)
-      proof square_holds_its_dots(y, factor)
       if @get(x, y) == true {
         larger.fill(Rect(x * factor, y * factor, factor, factor), :set)
       }
@@ -208,7 +203,6 @@ pub fn Bitmap.parse(picture: Str) -> Bitmap fails BadPicture {
     invariant every done in 0..y { bitmap.has_row(done, rows[done].bytes) }
 
     for x, c in row.bytes {
-      invariant every done in 0..y { bitmap.has_row(done, rows[done].bytes) }
       invariant bitmap.has_row(y, row.bytes[..x])
 
       bitmap.set(x, y, c == '#')

@@ -153,8 +153,6 @@ fn clear_backward(edit words: [u64]) {
   claim every i in 0..words.size { words[i] == 0 }
 
   for page in reverse 0..words.size.ceil_div(page_size) {
-    invariant every i in page * page_size..words.size { words[i] == 0 }
-
     words[page * page_size..].first_items(page_size).fill(0)
   }
 }

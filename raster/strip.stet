@@ -100,7 +100,6 @@ pub proof fn combining_works_bit_by_bit(
   claim bit(combined(target, left, right, shift, Mixer(op, mask)), i)
     == if bit(mask, i) { op.apply(source, bit(target, i)) } else { bit(target, i) }
 
-  unfold combined(target, left, right, shift, Mixer(op, mask))
   mixing_works_bit_by_bit(op, mask, funnel(left, right, shift), target, i)
 }
 

@@ -68,7 +68,6 @@ fn tile_start(dot: Size, origin: Int, size: Size) -> Int {
   proof {
     phase = wrapped(origin, size)
     floor_mod_wraps(origin, size)
-    floor_mod_wraps(dot - phase, size)
     tiles = tile_number(dot - phase, size) - tile_number(origin, size)
     whole_tiles_are_ignored(dot - wrapped(dot - phase, size) - origin, 0, tiles, size)
   }
@@ -103,6 +102,8 @@ simd fn Bitmap.tile_narrow(edit self, source: Bitmap, columns: Span, rows: Span,
   var left = [u64(0); pattern_height], right = [u64(0); pattern_height], source_y = rows.from
   for top in 0..rows.length by pattern_height {
     invariant source_y == wrapped(rows.from + top, source.height)
+
+    // The rows above `top` are done.
     invariant pattern.is_done(old @words, @words, top, 0, 0)
 
     count = min(rows.length - top, pattern_height)
@@ -122,6 +123,8 @@ simd fn Bitmap.tile_narrow(edit self, source: Bitmap, columns: Span, rows: Span,
     var offset = first_offset
     for strip in first_strip(columns)..end_strip(columns) {
       invariant offset == wrapped(columns.source_of(strip * word_size), period)
+
+      // These rows are done in the strips to the left.
       invariant pattern.is_done(old @words, @words, top, count, strip)
 
       spec before = @words
@@ -141,11 +144,10 @@ inline fn every_nth_bit(n: Size) -> u64 {
   require n > 0
   claim if n <= word_size { repeats_rows(result, n, word_size) }
 
-  proof whole_tiles_are_ignored(n, 0, 1, n)
   var bits: u64 = 1, filled = n
   while filled < word_size {
+    // Multiplying a row by the bits so far repeats it across `filled` dots.
     invariant if n <= word_size { repeats_rows(bits, n, filled) }
-    invariant wrapped(filled, n) == 0 and fits_in(bits, filled)
 
     proof doubling_repeats_rows(bits, n, filled)
     bits |= bits <<% filled

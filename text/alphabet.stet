@@ -101,7 +101,4 @@ pub proof fn first_character(text: [u8], at: Int) {
   next = at + utf8_width(text[at])
   claim utf8_whole(text, at), next <= text.size, is_utf8(text[next..])
   claim utf8_chars(text[at..]) == [utf8_point(text, at)] + utf8_chars(text[next..])
-
-  utf8_rest(text[at..])
-  unfold utf8_chars(text[at..])
 }

@@ -126,6 +126,7 @@ spec fn Font.line_dot(self, codes: [Int], x: Int, y: Int) -> Bool? {
   if x < glyph.width { glyph.dot(x, y) } else { @line_dot(codes[1..], x - glyph.width, y) }
 }
 
+// What drawing text means, with its top left corner at (x, y).
 spec fn Font.has_drawn(
   self,
   before: Bitmap,

@@ -104,7 +104,6 @@ pub inline fn draw_band(
     spec edge = strip * word_size
 
     invariant limit == min(right - edge, word_size) and pen < word_size and x <= edge + pen
-    invariant at <= text.size and is_utf8(text[at..])
     invariant every i in 0..64 { bit(mask, i) == (edge + i >= x) }
 
     // The line is on the target up to the edge, in the band up to the pen, and then still to come.
@@ -151,13 +150,6 @@ pub inline fn draw_band(
   }
 
   spec end = strip * word_size + min(pen, limit)
-  prove at < text.size or utf8_chars(text[at..]).is_empty()
-  prove every column: Int, k: Int {
-    if max(strip * word_size, x) <= column < end {
-      band_dot(stencils, alphabet, codes, column - x, k)
-        == band.is_lit(column - strip * word_size, k)
-    }
-  }
 
   prove every column: Int, k: Int {
     if end <= column < right { band_dot(stencils, alphabet, codes, column - x, k) is none }

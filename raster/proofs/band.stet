@@ -51,7 +51,6 @@ proof fn band_is_mixed(
         was_lit
       }
   } by {
-    only_a_run_changed(before, after, height, strip, rows.to, rows.length)
     if 0 <= x - strip * word_size < 64 and rows.covers(y) {
       mixing_works_bit_by_bit(
         op,

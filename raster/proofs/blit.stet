@@ -93,9 +93,6 @@ proof fn Plan.whole_strips_are_done(self, before: [u64], after: [u64], strips: I
 
   claim @is_done(before, after, 0, strips)
 
-  only_first_strips_changed(before, after, @height, strips)
-  first_strips_have_dots(before, @height, strips)
-  first_strips_have_dots(after, @height, strips)
   first_strips_have_dots(@source, @height, strips)
   prove every x: Int, y: Int {
     if 0 <= x < strips * word_size and 0 <= y < @height {
@@ -148,7 +145,6 @@ proof fn strip_is_filled(
 
   claim strips_are_filled(before, after, height, columns, rows, op, strip, strip + 1)
 
-  only_a_run_changed(before, after, height, strip, rows.to, rows.length)
   prove every x: Int, y: Int {
     if x >= 0 and x / word_size == strip and rows.covers(y) {
       was_lit = dot_in(before, height, x, y)

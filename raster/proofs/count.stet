@@ -8,9 +8,7 @@ spec fn ones_below(word: u64, end: Int) -> Int {
   if end <= 0 { 0 } else { ones_below(word, end - 1) + Int(bit(word, end - 1)) }
 }
 
-proof fn ones_are_bits(word: u64) {
-  claim word.count_ones() == ones_below(word, 64) by { unfold ones_below(word, 64) 65 }
-}
+proof fn ones_are_bits(word: u64) { claim word.count_ones() == ones_below(word, 64) }
 
 spec fn Bitmap.lit_in_row(self, width: Int, y: Int) -> Int {
   range_list(0, width).count(x => @is_lit(x, y))
@@ -35,7 +33,6 @@ proof fn Bitmap.strip_adds_to_count(self, strip: Int, rows: Int) {
   if rows > 0 {
     word = @words[start + rows - 1]
     @strip_adds_to_count(strip, rows - 1)
-    run_has_dots(@words, @height, strip, 0, rows)
     ones_are_bits(word)
     @word_adds_to_row(word, edge, rows - 1, 64)
   }

@@ -21,6 +21,7 @@ proof fn run_has_dots(words: [u64], height: Int, strip: Int, top: Int, count: In
   }
 }
 
+// Writing to a run of words changes just that strip's dots, in just those rows.
 proof fn only_a_run_changed(
   before: [u64],
   after: [u64],
@@ -41,8 +42,6 @@ proof fn only_a_run_changed(
     } else {
       dot_in(after, height, x, y) == dot_in(before, height, x, y)
     }
-  } by {
-    scaling_keeps_order(x / word_size, strip, height)
   }
 }
 
@@ -54,8 +53,6 @@ proof fn first_strips_have_dots(words: [u64], height: Int, strips: Int) {
     if 0 <= x < strips * word_size and 0 <= y < height {
       0 <= at < strips * height and dot_in(words, height, x, y) == bit(words[at], x % word_size)
     }
-  } by {
-    scaling_keeps_order(x / word_size, strips, height)
   }
 }
 
@@ -65,8 +62,6 @@ proof fn only_first_strips_changed(before: [u64], after: [u64], height: Int, str
   claim every x: Int, y: Int {
     0 <= x < strips * word_size and 0 <= y < height
       or dot_in(after, height, x, y) == dot_in(before, height, x, y)
-  } by {
-    scaling_keeps_order(x / word_size, strips, height)
   }
 }
 

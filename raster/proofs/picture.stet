@@ -14,10 +14,3 @@ spec fn Bitmap.is_scaled_before(self, larger: Bitmap, factor: Int, x: Int, y: In
       == ((from_y < y or from_y == y and from_x < x) and @is_lit(from_x, from_y))
   }
 }
-
-proof fn square_holds_its_dots(at: Int, factor: Int) {
-  require at >= 0
-  claim factor <= 0 or every dot: Size {
-    (dot / factor == at) == (at * factor <= dot < at * factor + factor)
-  }
-}

@@ -20,22 +20,18 @@ proof fn whole_tiles_are_ignored(a: Int, b: Int, tiles: Int, size: Int) {
 
 proof fn floor_mod_wraps(dot: Int, size: Size) {
   require size > 0
-  claim dot.floor_mod(size) == wrapped(dot, size) by { unfold wrapped(dot, size) }
+  claim dot.floor_mod(size) == wrapped(dot, size)
 }
 
 proof fn sums_wrap(a: Int, b: Int, size: Int) {
   require size > 0
   claim wrapped(wrapped(a, size) + b, size) == wrapped(a + b, size)
-
-  whole_tiles_are_ignored(a + b, wrapped(a, size) + b, tile_number(a, size), size)
 }
 
 // Any tile's start will do as the origin.
 proof fn tiles_repeat(start: Int, origin: Int, size: Int) {
   require size > 0, wrapped(start - origin, size) == 0
-  claim every dot: Int { wrapped(dot - origin, size) == wrapped(dot - start, size) } by {
-    sums_wrap(start - origin, dot - start, size)
-  }
+  claim every dot: Int { wrapped(dot - origin, size) == wrapped(dot - start, size) }
 }
 
 proof fn one_tile_follows_another(start: Int, origin: Int, size: Int) {
@@ -45,9 +41,6 @@ proof fn one_tile_follows_another(start: Int, origin: Int, size: Int) {
   }
 
   claim wrapped(start + size - origin, size) == 0
-
-  tiles_repeat(start, origin, size)
-  whole_tiles_are_ignored(start + size - origin, start - origin, 1, size)
 }
 
 proof fn next_dot_wraps(dot: Int, distance: Int, size: Int) {
@@ -57,7 +50,6 @@ proof fn next_dot_wraps(dot: Int, distance: Int, size: Int) {
   claim wrapped(dot + distance, size) == if sum < size { sum } else { sum - size }
 
   whole_tiles_are_ignored(dot + distance, sum, tile_number(dot, size) + distance / size, size)
-  whole_tiles_are_ignored(sum, sum - size, 1, size)
 }
 
 spec fn fits_in(word: u64, width: Int) -> Bool {
@@ -79,11 +71,10 @@ spec fn repeats_rows(copies: u64, period: Int, width: Int) -> Bool {
   }
 }
 
+// The copies of a row don't overlap, so adding them, as a product does, just joins them.
 proof fn doubling_never_carries(word: u64, width: Shift) {
   require fits_in(word, width)
   claim word +% (word <<% width) == word | (word <<% width)
-
-  prove word & (word <<% width) == 0 by { cases width }
 
   disjoint_bits_add(word, word <<% width)
 }
@@ -94,9 +85,7 @@ proof fn disjoint_bits_add(a: u64, b: u64) {
 }
 
 proof fn products_double(row: u64, copies: u64, width: Shift) {
-  claim row *% (copies +% (copies <<% width)) == (row *% copies) +% ((row *% copies) <<% width) by {
-    cases width
-  }
+  claim row *% (copies +% (copies <<% width)) == (row *% copies) +% ((row *% copies) <<% width)
 }
 
 proof fn doubling_repeats_a_row(word: u64, row: u64, period: Int, width: Shift) {
@@ -105,7 +94,6 @@ proof fn doubling_repeats_a_row(word: u64, row: u64, period: Int, width: Shift) 
     bit(word | (word <<% width), i) == (i < 2 * width and bit(row, wrapped(i, period)))
   } by {
     sums_wrap(width, i - width, period)
-    prove bit(word | (word <<% width), i) == (bit(word, i) or bit(word, i - width))
   }
 }
 
@@ -116,7 +104,7 @@ proof fn doubling_repeats_rows(copies: u64, period: Int, width: Shift) {
     repeats_rows(copies, period, width)
 
   doubled = copies | (copies <<% width)
-  claim wrapped(2 * width, period) == 0 by { sums_wrap(width, width, period) }
+  claim wrapped(2 * width, period) == 0
   claim fits_in(doubled, 2 * width)
   claim every row: u64 {
     if fits_in(row, period) { repeats(row *% doubled, row, period, 2 * width) }
@@ -172,21 +160,14 @@ proof fn Pattern.row_is_laid_out(self, copies: u64, left: u64, right: u64, k: In
   claim @has_row(left, right, k)
 
   row = @source.words[source_y]
-  prove every i in 0..64 { bit(row, i) == @source.is_lit(i, source_y) } by {
-    run_has_dots(@source.words, @source.height, 0, 0, @source.height)
-  }
+  prove every i in 0..64 { bit(row, i) == @source.is_lit(i, source_y) }
 
   prove fits_in(row, period)
   prove every i in 0..64 { bit(left, i) == @dot(i, k) }
   prove every i in 0..64 { bit(right, i) == @dot(i + word_size, k) } by {
     whole_tiles_are_ignored(i + word_size, i + step, word_size / period, period)
     whole_tiles_are_ignored(i + step, i + step - period, 1, period)
-    prove if step > 0 {
-      bit(right, i) == (bit(left, i + step) or bit(left, i + step - period))
-    }
   }
-
-  unfold @has_row(left, right, k)
 }
 
 proof fn Pattern.word_is_done(self, was: u64, left: u64, right: u64, x: Int, k: Int) {
