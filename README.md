@@ -79,14 +79,25 @@ Words are stored in upright strips, 64 dots wide, and not in rows. The shift and
 | A frame is cleared, copied or combined as one run of words | It starts at the left edge, and takes up the whole height | raster/blit.stet |
 
 ## What's proved, and what's tested
-Proved:
-- `blit`, `blit_within`, `draw`, `draw_clipped`, `fill`, `scroll`, `tile`, `set` and the two calls that draw text never allocate or panic, whatever position or rectangle they're given. Those that loop always finish. Composing a frame of the demo never allocates.
-- Along each axis, a blit's clipping keeps exactly the dots that were asked for and lie in both bitmaps. Two rectangles' intersection is exactly the dots that are in both. Text and icons also test their own edges, and that's only tested.
-- On one word, each operation follows its truth table in the bits of the mask, and leaves the other bits alone. An edge mask has exactly the bits between its two ends, and a funnel shift by 1 to 63 joins two words correctly. Choosing those ends, words and shifts is only tested, as are the shortcuts for icons, labels, plain copies and clearing, which don't use those parts.
+Proved, for every bitmap, font, text, operation, position and rectangle, and whichever of the quicker ways is taken:
+- A blit gives the same picture as working one dot at a time, and dots outside the clipped rectangle never change. `blit_within` gives the same bitmap as a blit from a copy that was set aside first.
+- `set`, `draw`, `draw_clipped`, `fill`, `scroll` and `tile` do to each dot what the table of calls says, and change no dot outside their rectangle or window. An icon comes out exactly as a blit of it would.
+- A line of text is its characters' glyphs, edge to edge, combined into just the dots that are in its window. `width_of` and `render` give that same line's width and dots.
+- A font has the glyphs that it was given, and its `missing` glyph for every other character. It's refused exactly when their heights differ. Its stencils and its labels' table have the same dots as its glyphs.
+- The bits past a bitmap's right edge are always 0. `get` and `word` read the dots that were drawn, `count_lit` counts those that are lit, and two bitmaps of one size with the same dots are equal.
+- A new bitmap is dark. `parse` accepts exactly the pictures that are well formed, and gives their dots. Scaling a bitmap or a font makes each dot a square.
+- `blit`, `blit_within`, `draw`, `draw_clipped`, `fill`, `scroll`, `tile`, `set` and the two calls that draw text never allocate or panic. Those that loop always finish. Composing a frame of the demo never allocates.
+
+Each of those calls has its claim at its top. proved.stet says the main promises again through the public calls alone, and the lemmas are in raster/proofs and text/proofs.
+
+Where the proofs stop:
+- They take each operation's meaning from its row of the table in raster/op.stet. That the rows match their names is tested, for all 64 cases.
+- They're about the source code, and not the vector instructions that it's compiled to. So a script compares the optimized build with plain versions, on bitmaps up to a board's size: blits, whole frames, filling, scrolling, counting, tiling, icons and text. It only tries the instructions of the processor that it runs on. The other tests compare the unoptimized build with a plain version of their own.
+- Making, scaling, measuring and rendering are only proved for calls that return.
 
 Only tested:
-- That those parts add up to the right picture: a blit is the same as working one dot at a time, dots outside the clipped rectangle never change, and an overlapping copy behaves as though its source had been set aside. Tests compare them with a plain version, for every operation, shift and direction, and on generated rectangles. A script does so for the optimized build, on bitmaps as large as a board.
-- What filling, scrolling, tiling, icons and text draw. Tests compare each with a plain version, and the script does so for tiling, icons and text in the optimized build.
-- The speed.
+- The speed, by a generous time limit, and that ordinary icons, labels and fonts are given their quicker ways. Nothing but the benchmarks would show that narrow tiles or whole frames had lost theirs.
+- What `picture` writes, and which place or character a refusal names.
+- The built-in font's pictures, and what the demo draws.
 
-Checked at run time: `word` panics if it's asked for a word that the bitmap doesn't have, and so does making a bitmap that is too large to address.
+Checked at run time: `word` panics if it's asked for a word that the bitmap doesn't have. So does making a bitmap or a font, or measuring a text, that is too large to address.
