@@ -36,6 +36,10 @@ test "a bad picture is refused, with the place" {
 
 expect Bitmap.parse("#.\n.#").scaled(2).picture() == "##..\n##..\n..##\n..##"
 
+test "a very tall bitmap with no width is scaled at once" {
+  expect Bitmap(0, 1 << 40).scaled(2) == Bitmap(0, 1 << 41)
+}
+
 test "a tall picture moves up or down over itself" {
   var bitmap = Bitmap(70, 20)
   for y in 0..20 { bitmap.set(3 * y, y, true) }
