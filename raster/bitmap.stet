@@ -145,6 +145,9 @@ pub fn Bitmap.scaled(self, factor: Size) -> Bitmap {
   claim @scales_to(result, factor)
 
   var larger = Bitmap(@width * factor, @height * factor)
+
+  // A bitmap with no width may have more rows than could ever be visited.
+  if @width == 0 { return larger }
   for y in 0..@height {
     for x in 0..@width {
       invariant @is_scaled_before(larger, factor, x, y)
