@@ -14,6 +14,12 @@ test "glyphs follow each other, each at its own width" {
   expect tiny().render("") == Bitmap(0, 2)
 }
 
+test "a glyph with no width can be saved as a picture, and loaded into a font again" {
+  saved = tiny().render("").picture()
+  glyphs = Map.of_pairs([(Char('\u{ad}'), Bitmap.parse(saved))])
+  expect Font(glyphs, tiny().glyph('?')).width_of("\u{ad}") == 0
+}
+
 test "a character with no glyph shows as missing" {
   expect tiny().render("I?日\n").picture() == "#.###\n#...."
 }
