@@ -20,3 +20,4 @@
 - Text is one line. A character that the font lacks, including a newline, is drawn as its `missing` glyph, which in the built-in font is a box.
 - A glyph includes the gap after it, so a text's width does too. A font whose glyphs differ in height is refused.
 - A picture is refused if its lines differ in length, or have anything but `#` and `.`.
+- `parse` reads back what `picture` writes, even for a bitmap with no width, whose picture is a newline for each row. A bitmap with no rows comes back with no width.

@@ -215,14 +215,17 @@ pub fn Bitmap.parse(picture: Str) -> Bitmap fails BadPicture {
   bitmap
 }
 
-// Returns the picture as `parse` reads it, with no newline after the last row.
+// Returns the picture as `parse` reads it. The last row has no newline after it unless it's empty,
+// since it would then be no line at all. A bitmap with no rows is an empty text, whatever its
+// width.
 pub fn Bitmap.picture(self) -> Text {
   var picture = ""
   for y in 0..@height {
-    if y > 0 { picture.push('\n') }
     for x in 0..@width {
       picture.push(if @get(x, y) == true { '#' } else { '.' })
     }
+
+    if y + 1 < @height or @width == 0 { picture.push('\n') }
   }
 
   picture
