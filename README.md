@@ -86,7 +86,7 @@ Proved, for every bitmap, font, text, operation, position and rectangle, and whi
 - A font has the glyphs that it was given, and its `missing` glyph for every other character. It's refused exactly when their heights differ. Its stencils and its labels' table have the same dots as its glyphs.
 - The bits past a bitmap's right edge are always 0. `get` and `word` read the dots that were drawn, `count_lit` counts those that are lit, and two bitmaps of one size with the same dots are equal.
 - A new bitmap is dark. `parse` accepts exactly the pictures that are well formed, and gives their dots. Scaling a bitmap or a font makes each dot a square.
-- `blit`, `blit_within`, `draw`, `draw_clipped`, `fill`, `scroll`, `tile`, `set` and the two calls that draw text never allocate or panic. Those that loop always finish. Composing a frame of the demo never allocates.
+- `blit`, `blit_within`, `draw`, `draw_clipped`, `fill`, `scroll`, `tile`, `set` and the two calls that draw text never allocate or panic. Nor do `get`, `count_lit`, or `word` for a word that the bitmap has. Those that loop always finish. Composing a frame of the demo never allocates, on any of its boards.
 
 Each of those calls has its claim at its top. proved.stet says the main promises again through the public calls alone, and the lemmas are in raster/proofs and text/proofs.
 

@@ -76,6 +76,8 @@ spec fn word_in(words: [u64], height: Int, strip: Int, y: Int) -> u64 {
 
 // Returns whether a dot is lit, or none if it's off the bitmap.
 pub fn Bitmap.get(self, x: Int, y: Int) -> Bool? {
+  claim never allocates
+  claim never panics
   claim result == @dot(x, y)
 
   if not @has(x, y) { return none }
@@ -106,12 +108,17 @@ pub fn Bitmap.set(edit self, x: Int, y: Int, is_lit: Bool) {
 // This is the quick way for a board's driver to read a frame.
 pub fn Bitmap.word(self, strip: Int, y: Int) -> u64 {
   require 0 <= strip < strip_count(@width), 0 <= y < @height
+  claim never allocates
+  claim never panics
   claim every i in 0..64 { bit(result, i) == @is_lit(strip * word_size + i, y) }
 
   @words[strip * @height + y]
 }
 
 pub simd fn Bitmap.count_lit(self) -> Int {
+  claim never allocates
+  claim never panics
+  claim terminates
   claim result == @lit_dots(@width, @height)
 
   var count = 0

@@ -93,6 +93,9 @@ fn row_area(place: Size) -> Rect {
 }
 
 fn Scene.compose(self, edit board: Bitmap, frame: Size) {
+  claim never allocates
+  claim never frees
+
   board.fill(board.bounds(), :clear)
   @large_font.draw(edit board, "Departures - Terminal 2", 4, 3)
   board.fill(Rect(0, 0, width, heading_height), :invert)
