@@ -86,6 +86,7 @@ Proved, for every bitmap, font, text, operation, position and rectangle, and whi
 - A font has the glyphs that it was given, and its `missing` glyph for every other character. It's refused exactly when their heights differ. Its stencils and its labels' table have the same dots as its glyphs.
 - The bits past a bitmap's right edge are always 0. `get` and `word` read the dots that were drawn, `count_lit` counts those that are lit, and two bitmaps of one size with the same dots are equal.
 - A new bitmap is dark. `parse` accepts exactly the pictures that are well formed, and gives their dots. Scaling a bitmap or a font makes each dot a square.
+- When a picture or a font is refused, the place or the character that's named really is wrong.
 - `blit`, `blit_within`, `draw`, `draw_clipped`, `fill`, `scroll`, `tile`, `set` and the two calls that draw text never allocate or panic. Nor do `get`, `count_lit`, or `word` for a word that the bitmap has. Those that loop always finish. Composing a frame of the demo never allocates, on any of its boards.
 
 Each of those calls has its claim at its top. proved.stet says the main promises again through the public calls alone, and the lemmas are in raster/proofs and text/proofs.
@@ -93,11 +94,11 @@ Each of those calls has its claim at its top. proved.stet says the main promises
 Where the proofs stop:
 - They take each operation's meaning from its row of the table in raster/op.stet. That the rows match their names is tested, for all 64 cases.
 - They're about the source code, and not the vector instructions that it's compiled to. So a script compares the optimized build with plain versions, on bitmaps up to a board's size: blits, whole frames, filling, scrolling, counting, tiling, icons and text. It only tries the instructions of the processor that it runs on. The other tests compare the unoptimized build with a plain version of their own.
-- Making, scaling, measuring and rendering are only proved for calls that return.
+- Making, parsing, scaling, measuring and rendering are only proved for calls that return.
 
 Only tested:
-- The speed, by a generous time limit, and that ordinary icons, labels and fonts are given their quicker ways. Nothing but the benchmarks would show that narrow tiles or whole frames had lost theirs.
-- What `picture` writes, and which place or character a refusal names.
+- The speed, by a generous time limit, that a bitmap with no dots costs no time to draw or scale, and that ordinary icons, labels and fonts are given their quicker ways. Nothing but the benchmarks would show that narrow tiles or whole frames had lost theirs.
+- What `picture` writes, and that `parse` reads it back.
 - The built-in font's pictures, and what the demo draws.
 
 Checked at run time: `word` panics if it's asked for a word that the bitmap doesn't have. So does making a bitmap or a font, or measuring a text, that is too large to address.

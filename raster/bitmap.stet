@@ -201,6 +201,17 @@ pub fn Bitmap.parse(picture: Str) -> Bitmap fails BadPicture {
     }
   }
 
+  // A refusal names a place that really is wrong.
+  claim if fails :ragged(line) {
+    1 <= line <= lines.size and lines[line - 1].size != lines[0].size
+  }
+
+  claim if fails :not_a_dot(line, column) {
+    1 <= line <= lines.size
+      and 1 <= column <= lines[line - 1].size
+      and lines[line - 1].bytes[column - 1] is not '#' | '.'
+  }
+
   rows = picture.lines()
   width = rows.first()?.size else 0
   for y, row in rows {

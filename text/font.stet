@@ -43,6 +43,10 @@ WrongHeight is Shown {
 // `missing` is drawn for any character that has no glyph, and sets the height that all must have.
 pub fn Font.new(glyphs: Map<Char, Bitmap>, missing: Bitmap) -> Font fails WrongHeight {
   claim fails == any _, glyph in glyphs { glyph.height != missing.height }
+  claim if fails WrongHeight { character } {
+    glyphs.get(character) is some(glyph) and glyph.height != missing.height
+  }
+
   claim if succeeds {
     result.height == missing.height and every character: Char {
       result.glyph_of(Int(character)) == (glyphs.get(character) else missing)
