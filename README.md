@@ -93,7 +93,7 @@ Each of those calls has its claim at its top. proved.stet says the main promises
 
 Where the proofs stop:
 - They take each operation's meaning from its row of the table in raster/op.stet. That the rows match their names is tested, for all 64 cases.
-- They're about the source code, and not the vector instructions that it's compiled to. So a script compares the optimized build with plain versions, on bitmaps up to a board's size: blits, whole frames, filling, scrolling, counting, tiling, icons and text. It only tries the instructions of the processor that it runs on. The other tests compare the unoptimized build with a plain version of their own.
+- They're about the source code, and not the vector instructions that it's compiled to. So a script compares the optimized build with plain versions, on bitmaps up to a board's size: blits, whole frames, filling, scrolling, counting, tiling, icons and text. Another does the same without AVX-512, so a processor that has it tries the AVX2 code too. The code for older processors and for ARM is only tried if the scripts are run on one. The other tests compare the unoptimized build with a plain version of their own.
 - Making, parsing, scaling, measuring and rendering are only proved for calls that return.
 
 Only tested:
