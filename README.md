@@ -31,7 +31,7 @@ x grows to the right and y downward. A position or a rectangle may be anywhere, 
 |-|-|
 | `Bitmap(width, height)`, `Bitmap.parse(picture)` | Makes a dark bitmap, or one from lines of `#` and `.` |
 | `b.blit(source, from, x, y, op)` | Combines the rectangle `from` of the source into b, at (x, y) |
-| `b.blit_within(from, x, y, op)` | The same inside one bitmap, where the rectangles may overlap. `b.blit(b, …)` would need a copy of b |
+| `b.blit_within(from, x, y, op)` | The same inside one bitmap, where the rectangles may overlap. Passing b as its own source to `blit`, `draw` or `tile` gives the right picture, but allocates a copy of b |
 | `b.draw(source, x, y)`, `b.draw_clipped(source, window, x, y)` | Blits all of the source, or what falls in a window |
 | `b.fill(area, op)` | Lights, darkens or flips an area, with `:set`, `:clear` or `:invert` |
 | `b.scroll(area, right, down)` | Moves an area's dots, and darkens the space behind them |
@@ -73,7 +73,7 @@ Words are stored in upright strips, 64 dots wide, and not in rows. The shift and
 | What | When | Where |
 |-|-|-|
 | A line of text is gathered in registers, and each word is written once | The font's glyphs are at most 32 by 45 dots | text/stencil.stet |
-| A label isn't even decoded | It's painted, is at most 14 bytes of ASCII or À to ÿ and 62 dots wide, and its font is at most 9 dots high | text/label.stet |
+| A label isn't even decoded | It's painted, is at most 14 bytes of ASCII or À to ÿ and 62 dots wide, and starts on the target with room for 9 rows. Its font's glyphs are at most 32 by 9 dots | text/label.stet |
 | An icon isn't clipped | It's drawn by `:replace` or `:paint`, is at most 64 by 16 dots, and lies wholly on the target | raster/icon.stet |
 | A pattern is tiled a word at a time | It's at most 64 dots wide | raster/tile.stet |
 | A frame is cleared, copied or combined as one run of words | It starts at the left edge, and takes up the whole height | raster/blit.stet |
@@ -101,4 +101,4 @@ Only tested:
 - What `picture` writes, and that `parse` reads it back.
 - The built-in font's pictures, and what the demo draws.
 
-Checked at run time: `word` panics if it's asked for a word that the bitmap doesn't have. So does making a bitmap or a font, or measuring a text, that is too large to address.
+Checked at run time: `word` panics if it's asked for a word that the bitmap doesn't have. So does a negative size or scale, and making a bitmap or a font, or measuring a text, that is too large to address. A bitmap that doesn't fit in memory stops the program.
