@@ -1,0 +1,88 @@
+// The plain version of a cell, written from the rules in NOTES.md. It cuts the text into strings,
+// and tries every length of line.
+import flipdot { Bitmap, Font, classic_font }
+import sim
+import ./model { noise }
+
+fn paragraphs(text: Str) -> List<Text> {
+  kept = text.replace("\r\n", "\n").trim_end_chars(ascii_set(" \n"))
+  if kept.is_empty() { [] } else { kept.split('\n').map(paragraph => copy paragraph) }
+}
+
+// Returns every way to cut the text between two characters, with the shortest start first.
+fn cuts(text: Str) -> List<(Text, Text)> {
+  var found = List<(Text, Text)>()
+  for at in 0..=text.size {
+    if text.is_boundary(at) { found.push((text[..at], text[at..])) }
+  }
+
+  found
+}
+
+fn is_too_narrow(font: Font, text: Str, width: Int) -> Bool {
+  paragraphs(text).any(paragraph => {
+    width <= 0 or paragraph.char_list().any(c => c != ' ' and font.glyph(c).width > width)
+  })
+}
+
+// `rest` is the line and all that follows it in its paragraph.
+pub data PlainLine { text: Text, rest: Text }
+
+// Returns none if the width is too narrow.
+pub fn plain_lines(font: Font, text: Str, width: Int) -> List<PlainLine>? {
+  if is_too_narrow(font, text, width) { return none }
+  var lines = List<PlainLine>()
+  for paragraph in paragraphs(text) {
+    var rest: Text = paragraph.trim_chars(" ")
+    if rest.is_empty() { lines.push(PlainLine { text: "", rest: "" }) }
+    while not rest.is_empty() {
+      fitting = cuts(rest).filter(((line, _)) => font.width_of(line) <= width)
+      at_breaks = fitting.filter(((line, after)) => {
+        after.is_empty() or after.starts_with(" ") or line.ends_with("-")
+      })
+
+      (line, after) = copy (at_breaks.last() else fitting[fitting.size - 1])
+      lines.push(PlainLine { text: line.trim_end_chars(" "), rest })
+      rest = after.trim_start_chars(" ")
+    }
+  }
+
+  lines
+}
+
+// Mostly letters and spaces, with all that a cell treats specially, and some that it mustn't.
+pub fn any_notice() -> Text {
+  pieces = [
+    "a",
+    "Wi",
+    "lé",
+    "日",
+    "😀",
+    " ",
+    " ",
+    " ",
+    "-",
+    "\n",
+    "\r\n",
+    "\r",
+    "\t",
+    "\u{a0}",
+    ".",
+  ]
+  var text = ""
+  for _ in 0..Sim.below(20) { text.add(sim.one_of(pieces)) }
+  text
+}
+
+// The built-in font, or one whose glyphs may have no width or height, or a space wider than a cell.
+pub fn any_font() -> Font {
+  if Sim.below(4) == 0 { return classic_font() }
+  height = sim.one_of([0, 1, 3, 9, 11])
+  var glyphs = Map<Char, Bitmap>()
+  for character in "aWié日 -.\r\n".chars {
+    width = sim.one_of([0, 1, 2, 3, 4, 5, 7, if Sim.below(4) == 0 { 35 } else { 2 }])
+    glyphs[character] = noise(width, height, Int(character)).bitmap()
+  }
+
+  Font(glyphs, noise(Sim.below(5), height, 1).bitmap())
+}
