@@ -14,6 +14,8 @@ pub type Bitmap = bitmap.Bitmap
 pub type BadPicture = bitmap.BadPicture
 pub type Font = font.Font
 pub type WrongHeight = font.WrongHeight
+pub type Fit = font.Fit
+pub type Gap = font.Gap
 
 // Returns the built-in font, which is 9 dots high. It has all of printable ASCII and the letters
 // áãäéíñóöü, and its digits are all as wide as each other, so that times line up.

@@ -1,6 +1,6 @@
 // The plain version of a cell, written from the rules in NOTES.md. It cuts the text into strings,
 // and tries every length of line.
-import flipdot { Bitmap, Font, classic_font }
+import flipdot { Bitmap, Fit, Font, Gap, Rect, classic_font }
 import sim
 import ./model { noise }
 
@@ -49,6 +49,28 @@ pub fn plain_lines(font: Font, text: Str, width: Int) -> List<PlainLine>? {
 
   lines
 }
+
+fn block_height(font: Font, count: Size, gap: Gap) -> i128 {
+  i128(count) * font.height + (i128(count) - 1) * gap
+}
+
+// Returns the answer, and the lines that are shown, with any mark.
+pub fn plain_layout(font: Font, text: Str, cell: Rect, gap: Gap, mark: Str) -> (Fit, List<Text>) {
+  if paragraphs(text).is_empty() { return (:whole, []) }
+  if cell.is_empty() or font.height > cell.height { return (:not_shown, []) }
+  lines = plain_lines(font, text, cell.width) else return (:not_shown, [])
+  var shown = lines.map(line => line.text)
+  while block_height(font, shown.size, gap) > cell.height { _ = shown.pop() }
+  if shown.size == lines.size { return (:whole, shown) }
+
+  marked = cuts(lines[shown.size - 1].rest).map(((start, _)) => start.trim_end_chars(" ") + mark)
+  longest =
+    marked.last_where(line => font.width_of(line) <= cell.width) else return (:not_shown, [])
+  shown[shown.size - 1] = longest
+  (:shortened, shown)
+}
+
+pub fn any_mark() -> Text { sim.one_of(["...", "...", ".", "", " é", "W ", "\n"]) }
 
 // Mostly letters and spaces, with all that a cell treats specially, and some that it mustn't.
 pub fn any_notice() -> Text {

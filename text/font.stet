@@ -1,6 +1,6 @@
 // Fonts, and lines of text.
 
-part lines, proofs/font
+part cell, lines, proofs/font
 
 import ../raster/bitmap { Bitmap, band_height, is_drawn }
 import ../raster/op { Op }
