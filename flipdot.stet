@@ -15,6 +15,8 @@ pub type BadPicture = bitmap.BadPicture
 pub type Font = font.Font
 pub type WrongHeight = font.WrongHeight
 pub type Fit = font.Fit
+pub type Across = font.Across
+pub type Down = font.Down
 pub type Gap = font.Gap
 
 // Returns the built-in font, which is 9 dots high. It has all of printable ASCII and the letters

@@ -1,6 +1,6 @@
 // The plain version of a cell, written from the rules in NOTES.md. It cuts the text into strings,
 // and tries every length of line.
-import flipdot { Bitmap, Fit, Font, Gap, Rect, classic_font }
+import flipdot { Across, Bitmap, Down, Fit, Font, Gap, Op, Rect, classic_font }
 import sim
 import ./model { noise }
 
@@ -68,6 +68,44 @@ pub fn plain_layout(font: Font, text: Str, cell: Rect, gap: Gap, mark: Str) -> (
     marked.last_where(line => font.width_of(line) <= cell.width) else return (:not_shown, [])
   shown[shown.size - 1] = longest
   (:shortened, shown)
+}
+
+// Draws each line a glyph at a time.
+pub fn plain_draw(
+  font: Font,
+  edit board: Bitmap,
+  lines: [Text],
+  cell: Rect,
+  across: Across,
+  down: Down,
+  gap: Gap,
+  op: Op,
+) {
+  spare_height = cell.height - block_height(font, lines.size, gap)
+  var y = cell.y + match down {
+    :top => 0
+    :middle => spare_height / 2
+    :bottom => spare_height
+  }
+
+  for line in lines {
+    spare = i128(cell.width) - font.width_of(line)
+    var x = cell.x + match across {
+      :left => 0
+      :center => spare / 2
+      :right => spare
+    }
+
+    for character in line.chars {
+      if x < board.width and y < board.height {
+        board.draw(font.glyph(character), Int(x), Int(y), op)
+      }
+
+      x += font.glyph(character).width
+    }
+
+    y += i128(font.height) + gap
+  }
 }
 
 pub fn any_mark() -> Text { sim.one_of(["...", "...", ".", "", " é", "W ", "\n"]) }

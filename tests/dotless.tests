@@ -41,6 +41,8 @@ test "a font with no dots is made, drawn, rendered and scaled at once" (op: Op, 
   var board = Bitmap(9, 9)
   font.draw(edit board, "Aé", 0, 0, op)
   font.draw_clipped(edit board, "Aé", board.bounds(), 0, 0, op)
+  everywhere = Rect(0, 0, Int.max_value(), Int.max_value())
+  expect font.draw_in_cell(edit board, "Aé\nA", everywhere, op: op) == :whole
   expect board == Bitmap(9, 9)
   expect font.render("Aé") == Bitmap(2 * empty.width, empty.height)
   expect font.scaled(factor).render("é") == Bitmap(empty.width * factor, empty.height * factor)

@@ -5,6 +5,10 @@ part of font
 // How much of a text a cell shows.
 pub type Fit = whole | shortened | not_shown
 
+// Where each line goes in a cell, and where the block of lines goes.
+pub type Across = left | center | right
+pub type Down = top | middle | bottom
+
 // The dots between one line and the next.
 pub type Gap = Int where it >= 0
 
@@ -13,6 +17,68 @@ const default_mark = "..."
 
 // What a cell shows: its number of lines, and the width of the mark if the last ends in one.
 data Plan { line_count: Size, mark_width: Int? }
+
+// Breaks the text into lines that fit the cell, and draws as many as it has room for. If that isn't
+// all of them, the last ends in the mark.
+pub fn Font.draw_in_cell(
+  self,
+  edit target: Bitmap,
+  text: Str,
+  cell: Rect,
+  across: Across = :left,
+  down: Down = :top,
+  gap: Gap = default_gap,
+  mark: Str = default_mark,
+  op: Op = :paint,
+) -> Fit {
+  plan = @plan(text, cell, gap, mark) else return :not_shown
+  if plan.line_count == 0 { return :whole }
+  height = plan.line_count * @height + (plan.line_count - 1) * gap
+  var top = down.margin(cell.height - height), start = skip_spaces(text, 0)
+  for _ in 1..plan.line_count {
+    line = @line_at(text, start, cell.width)
+    left = across.margin(cell.width - line.width)
+    @draw_inside(edit target, text[line.start..line.end], cell, left, top, op)
+    top += @height + gap
+    start = next_start(text, line.end)
+  }
+
+  // The last line is all that's left of a whole text, so it never has to split a word.
+  mark_width = plan.mark_width else 0
+  line = @longest_line(text, start, cell.width - mark_width, splits_words: true)
+  left = across.margin(cell.width - line.width - mark_width)
+  @draw_inside(edit target, text[line.start..line.end], cell, left, top, op)
+  if plan.mark_width is not none {
+    @draw_inside(edit target, mark, cell, left + line.width, top, op)
+  }
+
+  plan.fit()
+}
+
+// These return how many of the spare dots go before a line, or above the block.
+fn Across.margin(self, spare: Int) -> Int {
+  match self {
+    :left => 0
+    :center => spare / 2
+    :right => spare
+  }
+}
+
+fn Down.margin(self, spare: Int) -> Int {
+  match self {
+    :top => 0
+    :middle => spare / 2
+    :bottom => spare
+  }
+}
+
+// Draws a line this far from the cell's corner. It isn't clipped to the cell, since it fits.
+fn Font.draw_inside(self, edit target: Bitmap, text: Str, cell: Rect, left: Int, top: Int, op: Op) {
+  // A place that's past the largest Int is past the edge of any bitmap.
+  x = cell.x.checked_add(left) else return
+  y = cell.y.checked_add(top) else return
+  @draw(edit target, text, x, y, op)
+}
 
 // Returns what `draw_in_cell` would, without drawing.
 pub fn Font.fit_in_cell(

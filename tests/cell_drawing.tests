@@ -1,0 +1,160 @@
+import flipdot { Across, Bitmap, Down, Fit, Font, Gap, Op, Rect, classic_font }
+import sim
+import ./cell_model { any_font, any_mark, any_notice, plain_draw, plain_layout }
+import ./model { extremes, is_in, near, noise }
+
+// Checks the answer in the built-in font, and that the picture is these lines at these places.
+fn check(
+  text: Str,
+  cell: Rect,
+  fit: Fit,
+  lines: [(Str, Int, Int)],
+  across: Across = :left,
+  down: Down = :top,
+  gap: Gap = 1,
+  mark: Str = "...",
+) {
+  font = classic_font()
+  var board = Bitmap(100, 40), expected = Bitmap(100, 40)
+  expect font.draw_in_cell(edit board, text, cell, across, down, gap, mark) == fit
+  expect font.fit_in_cell(text, cell, gap, mark) == fit
+  for (line, x, y) in lines { font.draw(edit expected, line, x, y) }
+  expect board.picture() == expected.picture()
+}
+
+const notice = "Self check-in closes at 09:40"
+
+test "by default a text is painted at the top left, with a gap of 1, and ends in three dots" {
+  font = classic_font()
+  var board = noise(80, 40, 1).bitmap()
+  var expected = copy board
+  expect font.draw_in_cell(edit board, notice, Rect(3, 2, 62, 28)) == :shortened
+  font.draw(edit expected, "Self check-", 3, 2)
+  font.draw(edit expected, "in closes...", 3, 12)
+  expect board == expected
+}
+
+test "an odd spare dot goes on the right and below" {
+  cell = Rect(10, 5, 41, 14)
+  check("Oslo", cell, :whole, [("Oslo", 10, 5)])
+  check("Oslo", cell, :whole, [("Oslo", 19, 7)], :center, :middle)
+  check("Oslo", cell, :whole, [("Oslo", 29, 10)], :right, :bottom)
+}
+
+test "the operation leaves the rest of the cell alone" {
+  font = classic_font()
+  var board = Bitmap(60, 20), expected = Bitmap(60, 20)
+  expect font.draw_in_cell(edit board, "Oslo", Rect(10, 5, 41, 14), op: :negative) == :whole
+  expected.fill(Rect(10, 5, 22, 9), :set)
+  font.draw(edit expected, "Oslo", 10, 5, :erase)
+  expect board == expected
+}
+
+test "a shortened line takes as many characters as fit with the mark" {
+  city = "Frankfurt am Main"
+  check(city, Rect(0, 0, 91, 9), :whole, [(city, 0, 0)])
+  check(city, Rect(0, 0, 90, 9), :shortened, [("Frankfurt am Ma...", 0, 0)])
+  check(city, Rect(0, 0, 70, 9), :shortened, [("Frankfurt a...", 0, 0)])
+  check(city, Rect(0, 0, 64, 9), :shortened, [("Frankfurt...", 0, 0)])
+  check(city, Rect(0, 0, 70, 9), :shortened, [("Frankfurt am.", 0, 0)], mark: ".")
+  check(city, Rect(0, 0, 70, 9), :shortened, [("Frankfurt am", 0, 0)], mark: "")
+}
+
+test "each line is centered, with any mark" {
+  (first, second, third) = ("Self check-", "in closes", "at 09:40")
+  check(
+    notice,
+    Rect(0, 0, 62, 29),
+    :whole,
+    [(first, 1, 0), (second, 7, 10), (third, 10, 20)],
+    :center,
+  )
+  check(notice, Rect(0, 0, 62, 28), :shortened, [(first, 1, 0), ("in closes...", 4, 10)], :center)
+  close_up = [(first, 1, 0), (second, 7, 9), (third, 10, 18)]
+  check(notice, Rect(0, 0, 62, 28), :whole, close_up, :center, gap: 0)
+}
+
+test "a cell that's partly off the board keeps its layout" {
+  lines = [("Self check-", -19, -10), ("in closes", -13, 0), ("at 09:40", -10, 10)]
+  check(notice, Rect(-20, -10, 62, 29), :whole, lines, :center)
+  check(notice, Rect(0, 0, Int.max_value(), Int.max_value()), :whole, [(notice, 0, 0)])
+}
+
+test "spaces inside a line are kept, and a blank paragraph is a line" {
+  text = "  Gate  B12 \r\n\nClosed\n"
+  check(text, Rect(0, 0, 70, 29), :whole, [("Gate  B12", 0, 0), ("Closed", 0, 20)])
+  check(text, Rect(0, 0, 70, 19), :shortened, [("Gate  B12", 0, 0), ("...", 0, 10)])
+  check(text, Rect(0, 0, 70, 9), :shortened, [("Gate  B12...", 0, 0)])
+}
+
+test "a word that's too long starts a line, and is split" {
+  lines = [("To", 0, 0), ("Johann", 0, 10), ("esburg", 0, 20)]
+  check("To Johannesburg", Rect(0, 0, 40, 29), :whole, lines)
+}
+
+test "nothing is drawn of a text that isn't shown" {
+  check("Oslo", Rect(0, 0, 70, 8), :not_shown, [])
+  check("Oslo", Rect(0, 0, 5, 90), :not_shown, [])
+  check("Oslo", Rect(0, 0, 6, 9), :shortened, [("...", 0, 0)])
+  check("Oslo", Rect(0, 0, 6, 9), :not_shown, [], mark: "....")
+  check(" \n", Rect(0, 0, 0, 0), :whole, [])
+}
+
+test "a mark is drawn as it's given, with its spaces" {
+  check("\nOslo", Rect(0, 0, 70, 9), :shortened, [(" >", 0, 0)], mark: " >")
+}
+
+fn check_with_plain(
+  font: Font,
+  before: Bitmap,
+  text: Str,
+  cell: Rect,
+  across: Across,
+  down: Down,
+  gap: Gap,
+  mark: Str,
+  op: Op,
+) {
+  (fit, lines) = plain_layout(font, text, cell, gap, mark)
+  var board = copy before, expected = copy before
+  expect font.draw_in_cell(edit board, text, cell, across, down, gap, mark, op) == fit
+  expect font.fit_in_cell(text, cell, gap, mark) == fit
+  plain_draw(font, edit expected, lines, cell, across, down, gap, op)
+  expect board == expected
+}
+
+test "a cell matches the plain version" (across: Across, down: Down, op: Op, seed: u8) {
+  (font, dots) = (any_font(), noise(70, 30, seed))
+  for each_op in [op, :paint, :xor] {
+    cell = Rect(near(40), near(12), Sim.below(50) - 1, Sim.below(45) - 1)
+    (text, gap, mark) = (any_notice(), Sim.below(4), any_mark())
+    check_with_plain(font, dots.bitmap(), text, cell, across, down, gap, mark, each_op)
+  }
+}
+
+test "a cell may be anywhere and of any size, with any gap" {
+  (font, board, text) = (classic_font(), noise(40, 30, 1).bitmap(), "Gate B12\nOslo")
+  (at, length) = (each(extremes), each(extremes))
+  for (across, down) in [(Across.left, Down.top), (:center, :middle), (:right, :bottom)] {
+    for gap in [0, Int.max_value() - 18, Int.max_value()] {
+      for cell in [Rect(at, 0, length, 25), Rect(0, at, 40, length), Rect(at, at, length, length)] {
+        check_with_plain(font, board, text, cell, across, down, gap, "...", :xor)
+      }
+    }
+  }
+}
+
+// This doesn't go by the plain version. Every letter lights its own dots, and a space lights none.
+test "a whole text lights as many dots as its letters have, and all of them in the cell" (
+  across: Across,
+  down: Down,
+) {
+  (font, text) = (classic_font(), any_notice())
+  cell = Rect(3, 3, Sim.below(50), Sim.below(150))
+  var board = Bitmap(60, 160)
+  fit = font.draw_in_cell(edit board, text, cell, across, down, Sim.below(3))
+  letters = text.replace("\r\n", "").replace("\n", "")
+  if fit == :whole { expect board.count_lit() == font.render(letters).count_lit() }
+  board.fill(cell, :clear)
+  expect board.count_lit() == 0
+}
