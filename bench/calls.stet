@@ -113,8 +113,23 @@ fn time_text() {
   time("scale the font", 5, (edit b, _) => b.set(font.scaled(2).height, 0, true))
 }
 
+fn time_cells() {
+  font = classic_font()
+  texts = [
+    ("a word", "Boarding"),
+    ("two lines", "Frankfurt am Main"),
+    ("shortened", "Self check-in closes at 09:40"),
+  ]
+  for (name, text) in texts {
+    time("cell: {name}", 2000, (edit b, i) => {
+      _ = font.draw_in_cell(edit b, text, Rect(x_of(i), y_of(i), 70, 19), :center)
+    })
+  }
+}
+
 fn main() {
   time_blits()
   time_tiles()
   time_text()
+  time_cells()
 }

@@ -158,3 +158,9 @@ test "a whole text lights as many dots as its letters have, and all of them in t
   board.fill(cell, :clear)
   expect board.count_lit() == 0
 }
+
+test "a million letters with no space are split into lines, or shortened" {
+  letters = "a".repeat(1_000_000)
+  expect classic_font().line_count(letters, 60) == 100_000
+  check(letters, Rect(0, 0, 60, 9), :shortened, [("aaaaaaaaa...", 0, 0)])
+}

@@ -17,7 +17,7 @@ const frames_per_flight = 150
 const frames_per_blink = 8
 
 // Most have accents, and some are too long for their column.
-const cities: List<Text> = [
+pub const cities: List<Text> = [
   "Amsterdam",
   "Bogotá",
   "São Tomé",

@@ -1,6 +1,7 @@
 import cli
 import flipdot { Bitmap }
 import ./board { Board }
+import ./cells
 import ./load
 import ./self_check
 
@@ -8,11 +9,13 @@ import ./self_check
 data Demo { command: Command }
 
 type Command =
-  | show(frame: Size)    // print a frame of the small board, for a terminal of 120 by 25
-  | play(frames: Size)   // animate the small board there, at 20 frames a second
-  | pbm(frame: Size)     // print a frame of the large board as a PBM picture
+  | show(frame: Size)  // print a frame of the small board, for a terminal of 120 by 25
+  | play(frames: Size)  // animate the small board there, at 20 frames a second
+  | pbm(frame: Size)  // print a frame of the large board as a PBM picture
   | bench(frames: Size)  // time that many frames of the large board
-  | load(frames: Size)   // time that many frames of a board that uses every kind of drawing
+  | load(frames: Size)  // time that many frames of a board that uses every kind of drawing
+  | cells(frames: Size)  // time that many frames of 128 cities, each laid out in a cell
+  | long(piece: Text, count: Size)  // lay out a text that repeats a piece that many times
   | check(rounds: Size)  // compare random drawing with working one dot at a time
 
 Demo is cli.Cli { command as "COMMAND" }
@@ -25,6 +28,8 @@ fn main() -> u8 {
     :pbm(frame) => Console.print(pbm(snapshot(Board.large(), frame)))
     :bench(frames) => bench(frames)
     :load(frames) => time_load(frames)
+    :cells(frames) => time_cells(frames)
+    :long(piece, count) => Console.print(cells.lay_out_long_text(piece, count))
     :check(rounds) => return check(rounds)
   }
 
@@ -66,6 +71,12 @@ fn bench(frames: Size) {
 fn time_load(frames: Size) {
   start = Clock.monotonic()
   Console.print("{load.count_flips(frames)} flips")
+  Log.line("{frames} frames in {(Clock.monotonic() - start).ms()} ms")
+}
+
+fn time_cells(frames: Size) {
+  start = Clock.monotonic()
+  Console.print(cells.lay_out_cities(frames))
   Log.line("{frames} frames in {(Clock.monotonic() - start).ms()} ms")
 }
 
