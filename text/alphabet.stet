@@ -80,6 +80,7 @@ pub inline fn Alphabet.read(self, text: [u8], at: Size) -> (Size, Size) {
     codes = utf8_chars(text[at..])
     codes.size > 0
       and result.0 == @number(codes[0])
+      and result.1 == at + utf8_width(text[at])
       and is_utf8(text[result.1..])
       and utf8_chars(text[result.1..]) == codes[1..]
   }

@@ -1,13 +1,15 @@
 // Fonts, and lines of text.
 
-part cell, lines, proofs/font
+part cell, lines, proofs/font, proofs/lines
 
 import ../raster/bitmap { Bitmap, band_height, is_drawn }
 import ../raster/op { Op }
 import ../raster/rect { Rect, Span }
-import ./alphabet { Alphabet, ascii_size, missing_number }
+import ./alphabet { Alphabet, ascii_size, first_character, missing_number }
 import ./label { Labels, too_wide }
-import ./paragraphs { ends_paragraph, is_blank, next_start, skip_spaces, trimmed_size }
+import ./paragraphs {
+  after_spaces, ends_paragraph, is_blank, next_start, skip_spaces, start_after, trimmed_size,
+}
 import ./stencil { Stencil, band_dot, draw_band, suits_stencils }
 
 // Glyphs are drawn edge to edge, so each includes the gap that follows it. A line of text is then a

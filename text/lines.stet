@@ -7,11 +7,23 @@ data Line { start: Size, end: Size, width: Int }
 
 // Returns how many lines the text needs, or none if the width is too narrow to show it.
 pub fn Font.line_count(self, text: Str, width: Int) -> Size? {
+  claim never allocates
+  claim never panics
+  claim terminates
+  claim (result is none) == @is_too_narrow(text, width)
+  claim if result is some(count) { @has_lines(text, width, count) }
+
   size = trimmed_size(text)
   if size > 0 and width <= 0 { return none }
   var count: Size = 0, start = skip_spaces(text, 0)
   while start < size {
+    decreases text.size - start
+    invariant count <= start, start == @line_start(text, width, count)
+    invariant every number in 0..count { @line_start(text, width, number) < size }
+    invariant every at in 0..start { not @is_too_wide(text, at, width) }
+
     line = @line_at(text, start, width)
+    proof @only_a_wide_character_stops_a_line(text, start, width)
     if line.end == start and not ends_paragraph(text, start) { return none }
     count += 1
     start = next_start(text, line.end)
@@ -20,19 +32,79 @@ pub fn Font.line_count(self, text: Str, width: Int) -> Size? {
   count
 }
 
+spec fn Font.is_too_narrow(self, text: Str, width: Int) -> Bool {
+  width <= 0 and trimmed_size(text) > 0 or any at in 0..text.size { @is_too_wide(text, at, width) }
+}
+
+// True if a character that's wider than this starts at the byte, and isn't a blank.
+spec fn Font.is_too_wide(self, text: Str, at: Int, width: Int) -> Bool {
+  0 <= at < text.size
+    and text.is_boundary(at)
+    and not is_blank(text, at)
+    and @span_width(text, at, at + utf8_width(text[at])) > width
+}
+
+// True if there's more than blanks left at the start of just this many lines.
+spec fn Font.has_lines(self, text: Str, width: Int, count: Int) -> Bool {
+  @line_start(text, width, count) >= trimmed_size(text)
+    and every number in 0..count { @line_start(text, width, number) < trimmed_size(text) }
+}
+
+// Returns the byte at which a line starts. The first line's number is 0.
+spec fn Font.line_start(self, text: Str, width: Int, number: Int) -> Int {
+  decreases number
+  claim 0 <= result <= text.size, text.is_boundary(result), text.get(result) != ' '
+
+  if number <= 0 { return after_spaces(text, 0) }
+  start_after(text, @line_end(text, @line_start(text, width, number - 1), width))
+}
+
 // Returns the line that starts at this byte. It's empty if its paragraph is blank, or if its first
 // character is too wide.
 fn Font.line_at(self, text: Str, start: Size, width: Int) -> Line {
+  proved require text.is_boundary(start)
+  claim never panics
+  claim terminates
+  claim @is_line(text, result, start, width), result.end == @line_end(text, start, width)
+
   line = @longest_line(text, start, width, splits_words: false)
   if line.end > start { line } else { @longest_line(text, start, width, splits_words: true) }
+}
+
+// A line only splits a word if it can't end anywhere else.
+spec fn Font.line_end(self, text: Str, start: Int, width: Int) -> Int {
+  end = @last_end(text, start, width, false, text.size)
+  if end > start { end } else { @last_end(text, start, width, true, text.size) }
+}
+
+spec fn Font.is_line(self, text: Str, line: Line, start: Int, width: Int) -> Bool {
+  line.start == start <= line.end
+    and text.is_boundary(line.end)
+    and line.width == @span_width(text, start, line.end)
+    and 0 <= line.width <= max(width, 0)
 }
 
 // Returns the longest line from this byte that fits, stays in its paragraph and doesn't end in a
 // space. Unless it may split a word, it has to end before a blank or after a hyphen. It looks no
 // further than the first character that doesn't fit, so a text takes time in line with its size.
 inline fn Font.longest_line(self, text: Str, start: Size, width: Int, splits_words: Bool) -> Line {
+  proved require text.is_boundary(start)
+  claim never panics
+  claim terminates
+  claim @is_line(text, result, start, width)
+  claim result.end == @last_end(text, start, width, splits_words, text.size)
+
+  proof @span_is_empty(text, start)
   var line = Line { start, end: start, width: 0 }, at = start, used = 0
   while not ends_paragraph(text, at) {
+    decreases text.size - at
+    invariant start <= line.end <= at, text.is_boundary(at), @is_line(text, line, start, width)
+    invariant used == @span_width(text, start, at), 0 <= used <= max(width, 0)
+    invariant every before in start..at { not ends_paragraph(text, before) }
+    invariant line.end == start or @may_end(text, start, line.end, width, splits_words)
+    invariant every end in line.end + 1..=at { not @may_end(text, start, end, width, splits_words) }
+
+    proof @span_takes_a_character(text, start, at)
     (number, next) = @alphabet.read(text, at)
     if @glyphs[number].width > width - used { break }
     used += @glyphs[number].width
@@ -44,4 +116,51 @@ inline fn Font.longest_line(self, text: Str, start: Size, width: Int, splits_wor
   }
 
   line
+}
+
+// Returns the last byte up to the limit at which a line may end, or its start if there's none.
+spec fn Font.last_end(
+  self,
+  text: Str,
+  start: Int,
+  width: Int,
+  splits_words: Bool,
+  limit: Int,
+) -> Int {
+  decreases limit - start
+  claim result == start or result <= limit and @may_end(text, start, result, width, splits_words)
+  claim every end in result + 1..=limit { not @may_end(text, start, end, width, splits_words) }
+
+  if limit <= start { return start }
+  if @may_end(text, start, limit, width, splits_words) { return limit }
+  @last_end(text, start, width, splits_words, limit - 1)
+}
+
+spec fn Font.may_end(
+  self,
+  text: Str,
+  start: Int,
+  end: Int,
+  width: Int,
+  splits_words: Bool,
+) -> Bool {
+  0 <= start < end
+    and text.is_boundary(end)
+    and @span_width(text, start, end) <= width
+    and text[end - 1] != ' '
+    and (splits_words or text[end - 1] == '-' or is_blank(text, end))
+    and every at in start..end { not ends_paragraph(text, at) }
+}
+
+// The characters in some of a text's bytes.
+spec fn span(text: Str, start: Int, end: Int) -> [Int] {
+  if 0 <= start <= end <= text.size { utf8_chars(text.bytes[start..end]) } else { [] }
+}
+
+spec fn Font.span_width(self, text: Str, start: Int, end: Int) -> Int {
+  opaque
+
+  claim result >= 0
+
+  @line_width(span(text, start, end))
 }
