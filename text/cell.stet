@@ -88,6 +88,16 @@ pub fn Font.fit_in_cell(
   gap: Gap = default_gap,
   mark: Str = default_mark,
 ) -> Fit {
+  claim never allocates
+  claim never panics
+  claim terminates
+  claim result == match @line_count(text, cell.width) {
+    none => :not_shown
+    some(needed) if @has_room(needed, cell.height, gap) => :whole
+    some(_) if not @has_room(1, cell.height, gap) => :not_shown
+    some(_) => if @line_width(utf8_chars(mark)) <= cell.width { :shortened } else { :not_shown }
+  }
+
   plan = @plan(text, cell, gap, mark) else return :not_shown
   plan.fit()
 }
@@ -107,16 +117,32 @@ fn Font.plan(self, text: Str, cell: Rect, gap: Gap, mark: Str) -> Plan? {
 
 // Returns how many of `count` lines a cell of this height has room for.
 fn Font.lines_with_room(self, count: Size, height: Int, gap: Gap) -> Size {
+  claim result <= count, @has_room(result, height, gap)
+  claim every more in result + 1..=count { not @has_room(more, height, gap) }
+
   if height <= 0 or height < @height { return 0 }
   if count <= 1 { return count }
   pitch = gap.checked_add(@height) else return 1
   if pitch == 0 { count } else { 1 + min(count - 1, (height - @height) / pitch) }
 }
 
+spec fn Font.has_room(self, count: Int, height: Int, gap: Int) -> Bool {
+  count == 0 or height > 0 and @block_height(count, gap) <= height
+}
+
+spec fn Font.block_height(self, count: Int, gap: Int) -> Int { count * @height + (count - 1) * gap }
+
 // Like `width_of`, but returns none as soon as the text is wider than the limit.
 fn Font.width_within(self, text: Str, limit: Int) -> Int? {
+  proved require limit >= 0
+  claim (result is not none) == (@line_width(utf8_chars(text)) <= limit)
+  claim if result is some(width) { width == @line_width(utf8_chars(text)) }
+
   var width = 0
   for character in text.chars {
+    invariant 0 <= width <= limit
+    invariant width + @line_width(utf8_chars(_rest)) == @line_width(utf8_chars(text))
+
     if @glyph(character).width > limit - width { return none }
     width += @glyph(character).width
   }
