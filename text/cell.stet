@@ -31,28 +31,81 @@ pub fn Font.draw_in_cell(
   mark: Str = default_mark,
   op: Op = :paint,
 ) -> Fit {
+  claim never allocates
+  claim never panics
+  claim terminates
+  claim result == @fit_in_cell(text, cell, gap, mark)
+  claim if result == :not_shown { identical(target, old target) }
+  claim if @plan(text, cell, gap, mark) is some(plan) {
+    @has_drawn_cell(old target, target, text, cell, plan, across, down, gap, mark, op)
+  }
+
   plan = @plan(text, cell, gap, mark) else return :not_shown
-  if plan.line_count == 0 { return :whole }
-  height = plan.line_count * @height + (plan.line_count - 1) * gap
-  var top = down.margin(cell.height - height), start = skip_spaces(text, 0)
-  for _ in 1..plan.line_count {
-    line = @line_at(text, start, cell.width)
-    left = across.margin(cell.width - line.width)
-    @draw_inside(edit target, text[line.start..line.end], cell, left, top, op)
-    top += @height + gap
-    start = next_start(text, line.end)
-  }
-
-  // The last line is all that's left of a whole text, so it never has to split a word.
-  mark_width = plan.mark_width else 0
-  line = @longest_line(text, start, cell.width - mark_width, splits_words: true)
-  left = across.margin(cell.width - line.width - mark_width)
-  @draw_inside(edit target, text[line.start..line.end], cell, left, top, op)
-  if plan.mark_width is not none {
-    @draw_inside(edit target, mark, cell, left + line.width, top, op)
-  }
-
+  @draw_plan(edit target, text, cell, plan, across, down, gap, mark, op)
   plan.fit()
+}
+
+fn Font.draw_plan(
+  self,
+  edit target: Bitmap,
+  text: Str,
+  cell: Rect,
+  plan: Plan,
+  across: Across,
+  down: Down,
+  gap: Gap,
+  mark: Str,
+  op: Op,
+) {
+  proved require @is_sound(plan, cell, gap, mark)
+  claim never panics
+  claim terminates
+  claim @has_drawn_cell(old target, target, text, cell, plan, across, down, gap, mark, op)
+
+  if plan.line_count == 0 { return }
+  height = plan.line_count * @height + (plan.line_count - 1) * gap
+  above = down.margin(cell.height - height)
+  spec lines = @shown_lines(text, cell.width, plan, mark)
+  var start = skip_spaces(text, 0)
+  for number in 0..plan.line_count {
+    invariant number == plan.line_count or start == @line_start(text, cell.width, number)
+    invariant is_drawn(old target, target, target.bounds(), op, (x, y) => {
+      @block_dot(lines, number, cell.width, across, gap, x - cell.x, y - cell.y - above)
+    })
+
+    top = above + number * @height + number * gap
+    spec before = target
+    if number == plan.line_count - 1 and plan.mark_width is some(mark_width) {
+      line = @longest_line(text, start, cell.width - mark_width, splits_words: true)
+      left = across.margin(cell.width - line.width - mark_width)
+      @draw_inside(edit target, text[line.start..line.end], cell, left, top, op)
+      @draw_inside(edit target, mark, cell, left + line.width, top, op)
+      proof @lines_join(span(text, start, line.end), utf8_chars(mark))
+      prove lines[number] == span(text, start, line.end) + utf8_chars(mark)
+      prove left == across.spare_before(cell.width - @line_width(lines[number]))
+      prove is_drawn(
+        before,
+        target,
+        target.bounds(),
+        op,
+        (x, y) => @line_dot(lines[number], x - cell.x - left, y - cell.y - top),
+      )
+    } else {
+      line = @line_at(text, start, cell.width)
+      left = across.margin(cell.width - line.width)
+      @draw_inside(edit target, text[line.start..line.end], cell, left, top, op)
+      prove lines[number] == span(text, start, line.end)
+      prove left == across.spare_before(cell.width - @line_width(lines[number]))
+      prove is_drawn(
+        before,
+        target,
+        target.bounds(),
+        op,
+        (x, y) => @line_dot(lines[number], x - cell.x - left, y - cell.y - top),
+      )
+      start = next_start(text, line.end)
+    }
+  }
 }
 
 // These return how many of the spare dots go before a line, or above the block.
@@ -74,6 +127,11 @@ fn Down.margin(self, spare: Int) -> Int {
 
 // Draws a line this far from the cell's corner. It isn't clipped to the cell, since it fits.
 fn Font.draw_inside(self, edit target: Bitmap, text: Str, cell: Rect, left: Int, top: Int, op: Op) {
+  proved require left >= 0, top >= 0
+  claim never panics
+  claim terminates
+  claim @has_drawn(old target, target, text, target.bounds(), cell.x + left, cell.y + top, op)
+
   // A place that's past the largest Int is past the edge of any bitmap.
   x = cell.x.checked_add(left) else return
   y = cell.y.checked_add(top) else return
@@ -108,6 +166,8 @@ fn Plan.fit(self) -> Fit {
 
 // Returns none if the text isn't shown.
 fn Font.plan(self, text: Str, cell: Rect, gap: Gap, mark: Str) -> Plan? {
+  claim if result is some(plan) { @is_sound(plan, cell, gap, mark) }
+
   needed = try @line_count(text, cell.width)
   shown = @lines_with_room(needed, cell.height, gap)
   if shown == needed { return Plan { line_count: shown, mark_width: none } }

@@ -1,0 +1,99 @@
+// What drawing in a cell means.
+
+part of font
+
+// True if the cell has room for the plan's lines, and for its mark.
+spec fn Font.is_sound(self, plan: Plan, cell: Rect, gap: Int, mark: Str) -> Bool {
+  @has_room(plan.line_count, cell.height, gap)
+    and (plan.line_count == 0 or cell.width > 0)
+    and (plan.mark_width is not some(width) or width == @line_width(utf8_chars(mark)) <= cell.width)
+}
+
+spec fn Font.has_drawn_cell(
+  self,
+  before: Bitmap,
+  after: Bitmap,
+  text: Str,
+  cell: Rect,
+  plan: Plan,
+  across: Across,
+  down: Down,
+  gap: Int,
+  mark: Str,
+  op: Op,
+) -> Bool {
+  lines = @shown_lines(text, cell.width, plan, mark)
+  above = down.spare_before(cell.height - @block_height(plan.line_count, gap))
+  is_drawn(before, after, before.bounds(), op, (x, y) => {
+    @block_dot(lines, plan.line_count, cell.width, across, gap, x - cell.x, y - cell.y - above)
+  })
+}
+
+// Returns the characters of each line that's shown.
+spec fn Font.shown_lines(self, text: Str, width: Int, plan: Plan, mark: Str) -> [[Int]] {
+  opaque
+
+  claim result.size == plan.line_count
+  claim every number in 0..plan.line_count {
+    result[number] == @shown_line(text, width, plan, mark, number)
+  }
+
+  range_list(0, plan.line_count).map(number => @shown_line(text, width, plan, mark, number))
+}
+
+spec fn Font.shown_line(self, text: Str, width: Int, plan: Plan, mark: Str, number: Int) -> [Int] {
+  start = @line_start(text, width, number)
+  if number < plan.line_count - 1 or plan.mark_width is none {
+    return span(text, start, @line_end(text, start, width))
+  }
+
+  end = @last_end(text, start, width - @line_width(utf8_chars(mark)), true, text.size)
+  span(text, start, end) + utf8_chars(mark)
+}
+
+// Returns a dot of the first `count` lines, one below another, or none if it's in none of them.
+spec fn Font.block_dot(
+  self,
+  lines: [[Int]],
+  count: Int,
+  width: Int,
+  across: Across,
+  gap: Int,
+  x: Int,
+  y: Int,
+) -> Bool? {
+  decreases count
+  claim if result is not none and gap >= 0 { 0 <= y < @block_height(count, gap) }
+
+  if count <= 0 { return none }
+  last = lines.get(count - 1) else return none
+  left = across.spare_before(width - @line_width(last))
+  @line_dot(last, x - left, y - (count - 1) * (@height + gap))
+    else @block_dot(lines, count - 1, width, across, gap, x, y)
+}
+
+spec fn Across.spare_before(self, spare: Int) -> Int {
+  if self == :left { 0 } else if self == :right { spare } else { spare.floor_div(2) }
+}
+
+spec fn Down.spare_before(self, spare: Int) -> Int {
+  if self == :top { 0 } else if self == :bottom { spare } else { spare.floor_div(2) }
+}
+
+proof fn Font.lines_join(self, first: [Int], second: [Int]) {
+  decreases first.size
+  claim @line_width(first + second) == @line_width(first) + @line_width(second)
+  claim every x: Int, y: Int {
+    @line_dot(first + second, x, y)
+      == if x < @line_width(first) {
+        @line_dot(first, x, y)
+      } else {
+        @line_dot(second, x - @line_width(first), y)
+      }
+  }
+
+  if not first.is_empty() {
+    prove (first + second)[1..] == first[1..] + second
+    @lines_join(first[1..], second)
+  }
+}
