@@ -1,7 +1,7 @@
 // What a board's software can count on, said through the public calls alone. The claims on those
 // calls share their definitions of a drawing, so these would show a slip in one of them.
 
-import ./flipdot { Bitmap, Font, Op, Rect }
+import ./flipdot { Across, Bitmap, Down, Font, Gap, Op, Rect }
 import ./raster/bitmap { same_dots_are_equal }
 
 fn is_in(area: Rect, x: Int, y: Int) -> Bool {
@@ -64,6 +64,28 @@ pub fn drawing_stays_in_its_area(
   after.scroll(area, at.0, at.1, fill_lit: true)
   font.draw_clipped(edit after, text, area, at.0, at.1, op)
   is_in(area, dot.0, dot.1) or after.get(dot.0, dot.1) == before.get(dot.0, dot.1)
+}
+
+// Drawing gives the answer that asking did. It changes no dot outside the cell, and none at all if
+// the text isn't shown.
+pub fn a_cell_keeps_its_word(
+  before: Bitmap,
+  font: Font,
+  text: Str,
+  cell: Rect,
+  place: (Across, Down),
+  gap: Gap,
+  mark: Str,
+  op: Op,
+  dot: (Int, Int),
+) -> Bool {
+  claim result
+
+  asked = font.fit_in_cell(text, cell, gap, mark)
+  var after = copy before
+  told = font.draw_in_cell(edit after, text, cell, place.0, place.1, gap, mark, op)
+  may_change = is_in(cell, dot.0, dot.1) and told != :not_shown
+  told == asked and (may_change or after.get(dot.0, dot.1) == before.get(dot.0, dot.1))
 }
 
 pub fn an_icon_is_a_blit(before: Bitmap, icon: Bitmap, x: Int, y: Int, op: Op) -> Bool {

@@ -40,8 +40,19 @@ pub fn Font.draw_in_cell(
     @has_drawn_cell(old target, target, text, cell, plan, across, down, gap, mark, op)
   }
 
+  // No line is clipped to the cell, so this also says that the cell cuts through no character.
+  claim every x: Int, y: Int {
+    cell.covers(x, y) or target.is_lit(x, y) == (old target).is_lit(x, y)
+  }
+
+  claim if result == :whole and @plan(text, cell, gap, mark) is some(plan) {
+    without_spaces(@shown_lines(text, cell.width, plan, mark)) == without_blanks(utf8_chars(text))
+  }
+
   plan = @plan(text, cell, gap, mark) else return :not_shown
   @draw_plan(edit target, text, cell, plan, across, down, gap, mark, op)
+  proof @block_is_in_the_cell(text, cell, plan, across, down, gap, mark)
+  proof if plan.mark_width is none { @nothing_is_lost(text, cell.width, plan, mark) }
   plan.fit()
 }
 

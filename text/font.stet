@@ -1,6 +1,6 @@
 // Fonts, and lines of text.
 
-part cell, lines, proofs/cell, proofs/font, proofs/lines
+part cell, lines, proofs/cell, proofs/font, proofs/lines, proofs/whole
 
 import ../raster/bitmap { Bitmap, band_height, is_drawn }
 import ../raster/op { Op }

@@ -97,3 +97,79 @@ proof fn Font.lines_join(self, first: [Int], second: [Int]) {
     @lines_join(first[1..], second)
   }
 }
+
+proof fn Font.block_is_in_the_cell(
+  self,
+  text: Str,
+  cell: Rect,
+  plan: Plan,
+  across: Across,
+  down: Down,
+  gap: Int,
+  mark: Str,
+) {
+  require @is_sound(plan, cell, gap, mark), gap >= 0
+
+  lines = @shown_lines(text, cell.width, plan, mark)
+  above = down.spare_before(cell.height - @block_height(plan.line_count, gap))
+  claim every x: Int, y: Int {
+    cell.covers(x, y)
+      or @block_dot(lines, plan.line_count, cell.width, across, gap, x - cell.x, y - cell.y - above)
+        is none
+  } by {
+    @block_is_no_wider(
+      text,
+      cell,
+      plan,
+      across,
+      gap,
+      mark,
+      plan.line_count,
+      x - cell.x,
+      y - cell.y - above,
+    )
+  }
+}
+
+proof fn Font.block_is_no_wider(
+  self,
+  text: Str,
+  cell: Rect,
+  plan: Plan,
+  across: Across,
+  gap: Int,
+  mark: Str,
+  count: Int,
+  x: Int,
+  y: Int,
+) {
+  require @is_sound(plan, cell, gap, mark), count <= plan.line_count
+  decreases count
+
+  lines = @shown_lines(text, cell.width, plan, mark)
+  claim 0 <= x < cell.width or @block_dot(lines, count, cell.width, across, gap, x, y) is none
+
+  if count > 0 {
+    @shown_line_fits(text, cell, plan, gap, mark, count - 1)
+    @block_is_no_wider(text, cell, plan, across, gap, mark, count - 1, x, y)
+  }
+}
+
+proof fn Font.shown_line_fits(
+  self,
+  text: Str,
+  cell: Rect,
+  plan: Plan,
+  gap: Int,
+  mark: Str,
+  number: Int,
+) {
+  require @is_sound(plan, cell, gap, mark), 0 <= number < plan.line_count
+  claim @line_width(@shown_line(text, cell.width, plan, mark, number)) <= cell.width
+
+  start = @line_start(text, cell.width, number)
+  end = @last_end(text, start, cell.width - @line_width(utf8_chars(mark)), true, text.size)
+  @widths_add_up(span(text, start, end), utf8_chars(mark))
+  unfold @span_width(text, start, end)
+  unfold @span_width(text, start, @line_end(text, start, cell.width))
+}

@@ -1,0 +1,102 @@
+// Why the lines of a whole text have all of its characters, once each and in order.
+
+part of font
+
+// Leaves out the spaces and paragraph ends. It goes by characters, and shares nothing with the
+// code.
+spec fn without_blanks(codes: [Int]) -> [Int] {
+  decreases codes.size
+
+  first = codes.first() else return []
+  is_dropped = first == ' ' or first == '\n' or first == '\r' and codes.get(1) == '\n'
+  if is_dropped { without_blanks(codes[1..]) } else { [first] + without_blanks(codes[1..]) }
+}
+
+spec fn without_spaces(lines: [[Int]]) -> [Int] {
+  decreases lines.size
+
+  first = lines.first() else return []
+  first.filter(code => code != ' ') + without_spaces(lines[1..])
+}
+
+spec fn kept_from(text: Str, at: Int) -> [Int] { without_blanks(span(text, at, text.size)) }
+
+proof fn a_character_is_kept_unless_blank(text: Str, at: Int) {
+  require at < text.size, text.is_boundary(at)
+
+  next = at + utf8_width(text[at])
+  claim kept_from(text, at)
+    == if is_blank(text, at) {
+      kept_from(text, next)
+    } else {
+      span(text, at, next) + kept_from(text, next)
+    }
+
+  character_at(text, at)
+  spans_join(text, at, next, text.size)
+  prove span(text, at, text.size)[1..] == span(text, next, text.size)
+  if next < text.size {
+    character_at(text, next)
+    spans_join(text, next, next + utf8_width(text[next]), text.size)
+  }
+}
+
+proof fn blanks_are_dropped(text: Str, start: Int, end: Int) {
+  require start <= end <= text.size,
+    text.is_boundary(start),
+    every at in start..end { is_blank(text, at) }
+  decreases end - start
+  claim kept_from(text, start) == kept_from(text, end)
+
+  if start < end {
+    character_at(text, start)
+    a_character_is_kept_unless_blank(text, start)
+    blanks_are_dropped(text, start + 1, end)
+  }
+}
+
+proof fn a_line_is_kept(text: Str, start: Int, end: Int) {
+  require start <= end, text.is_boundary(start), text.is_boundary(end)
+  require every at in start..end { not ends_paragraph(text, at) }
+  decreases end - start
+  claim kept_from(text, start)
+    == span(text, start, end).filter(code => code != ' ') + kept_from(text, end)
+
+  if start < end {
+    next = start + utf8_width(text[start])
+    character_at(text, start)
+    a_character_is_kept_unless_blank(text, start)
+    spans_join(text, start, next, end)
+    a_line_is_kept(text, next, end)
+  }
+}
+
+proof fn Font.the_rest_is_kept(self, text: Str, width: Int, plan: Plan, mark: Str, number: Int) {
+  require plan.mark_width is none,
+    @has_lines(text, width, plan.line_count),
+    0 <= number <= plan.line_count
+  decreases plan.line_count - number
+
+  lines = @shown_lines(text, width, plan, mark)
+  start = @line_start(text, width, number)
+  claim without_spaces(lines[number..]) == kept_from(text, start)
+
+  if number == plan.line_count {
+    blanks_are_dropped(text, start, text.size)
+  } else {
+    end = @line_end(text, start, width)
+    a_line_is_kept(text, start, end)
+    blanks_are_dropped(text, end, @line_start(text, width, number + 1))
+    @the_rest_is_kept(text, width, plan, mark, number + 1)
+    prove lines[number..][1..] == lines[number + 1..]
+    prove lines[number] == span(text, start, end)
+  }
+}
+
+proof fn Font.nothing_is_lost(self, text: Str, width: Int, plan: Plan, mark: Str) {
+  require plan.mark_width is none, @has_lines(text, width, plan.line_count)
+  claim without_spaces(@shown_lines(text, width, plan, mark)) == without_blanks(utf8_chars(text))
+
+  blanks_are_dropped(text, 0, @line_start(text, width, 0))
+  @the_rest_is_kept(text, width, plan, mark, 0)
+}
