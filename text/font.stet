@@ -5,7 +5,7 @@ part cell, lines, proofs/cell, proofs/font, proofs/lines, proofs/whole
 import ../raster/bitmap { Bitmap, band_height, is_drawn }
 import ../raster/op { Op }
 import ../raster/rect { Rect, Span }
-import ./alphabet { Alphabet, ascii_size, first_character, missing_number }
+import ./alphabet { Alphabet, ascii_size, missing_number }
 import ./label { Labels, too_wide }
 import ./paragraphs {
   after_spaces, ends_paragraph, is_blank, next_start, skip_spaces, start_after, trimmed_size,

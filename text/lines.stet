@@ -19,7 +19,6 @@ pub fn Font.line_count(self, text: Str, width: Int) -> Size? {
   while start < size {
     decreases text.size - start
     invariant count <= start, start == @line_start(text, width, count)
-    invariant every number in 0..count { @line_start(text, width, number) < size }
     invariant every at in 0..start { not @is_too_wide(text, at, width) }
 
     line = @line_at(text, start, width)
@@ -94,7 +93,6 @@ inline fn Font.longest_line(self, text: Str, start: Size, width: Int, splits_wor
   claim @is_line(text, result, start, width)
   claim result.end == @last_end(text, start, width, splits_words, text.size)
 
-  proof @span_is_empty(text, start)
   var line = Line { start, end: start, width: 0 }, at = start, used = 0
   while not ends_paragraph(text, at) {
     decreases text.size - at

@@ -170,6 +170,4 @@ proof fn Font.shown_line_fits(
   start = @line_start(text, cell.width, number)
   end = @last_end(text, start, cell.width - @line_width(utf8_chars(mark)), true, text.size)
   @widths_add_up(span(text, start, end), utf8_chars(mark))
-  unfold @span_width(text, start, end)
-  unfold @span_width(text, start, @line_end(text, start, cell.width))
 }

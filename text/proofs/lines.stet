@@ -6,19 +6,14 @@ proof fn Font.widths_add_up(self, first: [Int], second: [Int]) {
   decreases first.size
   claim @line_width(first + second) == @line_width(first) + @line_width(second)
 
-  if not first.is_empty() {
-    prove (first + second)[1..] == first[1..] + second
-    @widths_add_up(first[1..], second)
-  }
+  if not first.is_empty() { @widths_add_up(first[1..], second) }
 }
 
 proof fn spans_join(text: Str, start: Int, middle: Int, end: Int) {
   require start <= middle <= end <= text.size, text.is_boundary(start), text.is_boundary(middle)
   claim span(text, start, end) == span(text, start, middle) + span(text, middle, end)
 
-  utf8_part(text.bytes, start, middle)
   prove text.bytes[start..end] == text.bytes[start..middle] + text.bytes[middle..end]
-  utf8_chars_join(text.bytes[start..middle], text.bytes[middle..end])
 }
 
 proof fn Font.spans_add_up(self, text: Str, start: Int, middle: Int, end: Int) {
@@ -28,15 +23,6 @@ proof fn Font.spans_add_up(self, text: Str, start: Int, middle: Int, end: Int) {
 
   spans_join(text, start, middle, end)
   @widths_add_up(span(text, start, middle), span(text, middle, end))
-  unfold @span_width(text, start, end)
-  unfold @span_width(text, start, middle)
-  unfold @span_width(text, middle, end)
-}
-
-proof fn Font.span_is_empty(self, text: Str, at: Int) {
-  claim @span_width(text, at, at) == 0
-
-  unfold @span_width(text, at, at)
 }
 
 proof fn character_at(text: Str, at: Int) {
@@ -46,12 +32,6 @@ proof fn character_at(text: Str, at: Int) {
   claim is_utf8(text.bytes[at..]), utf8_whole(text.bytes, at), text.is_boundary(next)
   claim every inside in at + 1..next { 128 <= text[inside] < 192 }
   claim span(text, at, next) == [utf8_point(text.bytes, at)]
-
-  utf8_chars_cut(text.bytes, at)
-  first_character(text.bytes, at)
-  prove utf8_chars(text.bytes[at..next]) == [utf8_point(text.bytes, at)] by {
-    unfold utf8_chars(text.bytes[at..next]) 2
-  }
 }
 
 proof fn Font.span_takes_a_character(self, text: Str, start: Int, at: Int) {
@@ -65,13 +45,8 @@ proof fn Font.span_takes_a_character(self, text: Str, start: Int, at: Int) {
   claim every end in next..=text.size {
     @span_width(text, start, end) >= @span_width(text, start, next)
   } by {
-    character_at(text, at)
     @spans_add_up(text, start, next, end)
   }
-
-  character_at(text, at)
-  @spans_add_up(text, start, at, next)
-  unfold @span_width(text, at, next)
 }
 
 proof fn Font.only_a_wide_character_stops_a_line(self, text: Str, start: Int, width: Int) {
@@ -82,7 +57,6 @@ proof fn Font.only_a_wide_character_stops_a_line(self, text: Str, start: Int, wi
     ends_paragraph(text, start) or @is_too_wide(text, start, width)
   } by {
     character_at(text, start)
-    prove not @may_end(text, start, start + utf8_width(text[start]), width, true)
   }
 
   claim every at in start..end { not @is_too_wide(text, at, width) } by {

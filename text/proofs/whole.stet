@@ -21,26 +21,6 @@ spec fn without_spaces(lines: [[Int]]) -> [Int] {
 
 spec fn kept_from(text: Str, at: Int) -> [Int] { without_blanks(span(text, at, text.size)) }
 
-proof fn a_character_is_kept_unless_blank(text: Str, at: Int) {
-  require at < text.size, text.is_boundary(at)
-
-  next = at + utf8_width(text[at])
-  claim kept_from(text, at)
-    == if is_blank(text, at) {
-      kept_from(text, next)
-    } else {
-      span(text, at, next) + kept_from(text, next)
-    }
-
-  character_at(text, at)
-  spans_join(text, at, next, text.size)
-  prove span(text, at, text.size)[1..] == span(text, next, text.size)
-  if next < text.size {
-    character_at(text, next)
-    spans_join(text, next, next + utf8_width(text[next]), text.size)
-  }
-}
-
 proof fn blanks_are_dropped(text: Str, start: Int, end: Int) {
   require start <= end <= text.size,
     text.is_boundary(start),
@@ -48,11 +28,7 @@ proof fn blanks_are_dropped(text: Str, start: Int, end: Int) {
   decreases end - start
   claim kept_from(text, start) == kept_from(text, end)
 
-  if start < end {
-    character_at(text, start)
-    a_character_is_kept_unless_blank(text, start)
-    blanks_are_dropped(text, start + 1, end)
-  }
+  if start < end { blanks_are_dropped(text, start + 1, end) }
 }
 
 proof fn a_line_is_kept(text: Str, start: Int, end: Int) {
@@ -65,8 +41,6 @@ proof fn a_line_is_kept(text: Str, start: Int, end: Int) {
   if start < end {
     next = start + utf8_width(text[start])
     character_at(text, start)
-    a_character_is_kept_unless_blank(text, start)
-    spans_join(text, start, next, end)
     a_line_is_kept(text, next, end)
   }
 }
@@ -88,8 +62,6 @@ proof fn Font.the_rest_is_kept(self, text: Str, width: Int, plan: Plan, mark: St
     a_line_is_kept(text, start, end)
     blanks_are_dropped(text, end, @line_start(text, width, number + 1))
     @the_rest_is_kept(text, width, plan, mark, number + 1)
-    prove lines[number..][1..] == lines[number + 1..]
-    prove lines[number] == span(text, start, end)
   }
 }
 
