@@ -35,6 +35,7 @@ pub fn Font.draw_in_cell(
   claim never panics
   claim terminates
   claim result == @fit_in_cell(text, cell, gap, mark)
+  claim (result == :not_shown) == (@plan(text, cell, gap, mark) is none)
   claim if result == :not_shown { identical(target, old target) }
   claim if @plan(text, cell, gap, mark) is some(plan) {
     @has_drawn_cell(old target, target, text, cell, plan, across, down, gap, mark, op)
@@ -178,6 +179,16 @@ fn Plan.fit(self) -> Fit {
 // Returns none if the text isn't shown.
 fn Font.plan(self, text: Str, cell: Rect, gap: Gap, mark: Str) -> Plan? {
   claim if result is some(plan) { @is_sound(plan, cell, gap, mark) }
+
+  // A text is only shortened if it has another line, and there's no room for that.
+  claim if result is some(plan) {
+    @line_count(text, cell.width) is some(needed)
+      and if plan.mark_width is none {
+        plan.line_count == needed
+      } else {
+        0 < plan.line_count < needed and not @has_room(plan.line_count + 1, cell.height, gap)
+      }
+  }
 
   needed = try @line_count(text, cell.width)
   shown = @lines_with_room(needed, cell.height, gap)
