@@ -24,6 +24,53 @@ fn main() {
 }
 ```
 
+## Text in a cell
+A cell is a rectangle that a text is laid out in. The text is broken into lines, before spaces and after hyphens, and is shortened if there's no room for them all.
+
+```stet
+import local/flipdot { Bitmap, Rect, classic_font }
+
+fn main() {
+  font = classic_font()
+  var board = Bitmap(62, 19)
+  cell = Rect(0, 0, 62, 19)
+  fit = font.draw_in_cell(edit board, "Self check-in closes at 09:40", cell, :center)
+  Console.print("{fit.name}\n{board.picture()}")
+}
+```
+
+That prints `shortened`, and a picture that begins:
+
+    ..####.......##....##...........#.................#...........
+    .#............#...#.............#.................#...........
+    .#......###...#..####......####.####...###...####.#..#........
+    ..###..#...#..#...#.......#.....#...#.#...#.#.....#.#..####...
+    .....#.#####..#...#.......#.....#...#.#####.#.....##..........
+    .....#.#......#...#.......#.....#...#.#.....#.....#.#.........
+    .####...###..###..#........####.#...#..###...####.#..#........
+    ..............................................................
+    ..............................................................
+    ..............................................................
+    .....#..................##....................................
+    .........................#....................................
+    ....##..####.......####..#...###...####..###...####...........
+    .....#..#...#.....#......#..#...#.#.....#...#.#...............
+    .....#..#...#.....#......#..#...#..###..#####..###............
+    .....#..#...#.....#......#..#...#.....#.#.........#...........
+    ....###.#...#......####.###..###..####...###..####..#.#.#.....
+
+These may follow the cell, in this order or by name, as in `gap: 0`:
+
+| Name | What it is | Default |
+|-|-|-|
+| `across` | Where each line goes: `:left`, `:center` or `:right` | `:left` |
+| `down` | Where the block of lines goes: `:top`, `:middle` or `:bottom` | `:top` |
+| `gap` | The dots between lines, 0 or more | 1 |
+| `mark` | What a shortened text ends in, which may be empty | `"..."` |
+| `op` | The operation, which only touches the lines' own dots | `:paint` |
+
+The answer is `:whole`, `:shortened` or `:not_shown`. To choose a shorter name or a smaller font first, `font.fit_in_cell(text, cell)` gives the same answer without drawing, and may be given a `gap` and a `mark`. NOTES.md has the exact rules.
+
 ## The calls
 x grows to the right and y downward. A position or a rectangle may be anywhere, and whatever lies off a bitmap is left out.
 
@@ -42,6 +89,8 @@ x grows to the right and y downward. A position or a rectangle may be anywhere, 
 | `classic_font()`, `Font(glyphs, missing)`, `font.scaled(n)` | The built-in font, which is 9 dots high, your own, or a larger one |
 | `font.draw(edit b, text, x, y)`, `font.draw_clipped(edit b, text, window, x, y)` | Draws a line of text |
 | `font.width_of(text)`, `font.render(text)` | Measures a line, or makes a bitmap of it |
+| `font.draw_in_cell(edit b, text, cell)`, `font.fit_in_cell(text, cell)` | Lays a text out in a cell and says how much of it is shown, or just says so |
+| `font.line_count(text, width)` | Says how many lines a text needs, or none if the width is too narrow to show it |
 
 `draw`, `draw_clipped` and `tile` take an operation last. It's `:replace` by default, or `:paint` for text. With s for the source's dot and t for the target's, the operations are:
 
@@ -63,10 +112,11 @@ src/demo is a departure board with made-up flights, airline icons, blinking gate
     tmp/demo play 400                 # animates it, in a terminal of at least 120 by 25
     tmp/demo pbm 34 > tmp/board.pbm   # a picture of the large board
     tmp/demo bench 50000              # times the large board
-    tmp/demo load 50000               # times a busier one, which uses every kind of drawing
+    tmp/demo load 50000               # times a busier one, which uses every kind of drawing but cells
+    tmp/demo cells 50000              # times one of 128 cities in cells
 
 ## Speed
-Both boards have 332,160 dots and list 120 or more flights, and every letter is drawn again in every frame. 50,000 frames of either take about 0.7 seconds on one core of an Intel Xeon with AVX-512, or 0.9 with just AVX2. The busier one runs in about 630 KB of memory. One blit of a whole board takes about a microsecond. bench/calls.stet times single calls.
+The boards of `bench` and `load` have 332,160 dots and list 120 or more flights, and every letter is drawn again in every frame. 50,000 frames of either take about 0.7 seconds on one core of an Intel Xeon with AVX-512, or 0.9 with just AVX2. The busier one runs in about 630 KB of memory. One blit of a whole board takes about a microsecond. Laying out 128 cities in cells in each of 50,000 frames takes about half a second, and a text of a million letters takes a few milliseconds. bench/calls.stet times single calls.
 
 Words are stored in upright strips, 64 dots wide, and not in rows. The shift and the edge mask are then the same all the way down a strip, so even a single letter is drawn with vector instructions. raster/bitmap.stet describes the layout, and raster/strip.stet has the inner loops. The commonest drawing has quicker ways, which are chosen for you:
 
@@ -83,22 +133,26 @@ Proved, for every bitmap, font, text, operation, position and rectangle, and whi
 - A blit gives the same picture as working one dot at a time, and dots outside the clipped rectangle never change. `blit_within` gives the same bitmap as a blit from a copy that was set aside first.
 - `set`, `draw`, `draw_clipped`, `fill`, `scroll` and `tile` do to each dot what the table of calls says, and change no dot outside their rectangle or window. An icon comes out exactly as a blit of it would.
 - A line of text is its characters' glyphs, edge to edge, combined into just the dots that are in its window. `width_of` and `render` give that same line's width and dots.
+- A cell's text is broken into lines, shortened and placed by the rules in NOTES.md, and the picture is just those lines, each drawn in full. No dot outside the cell changes, so it never cuts through a character.
+- If a cell's answer is whole, its lines have every character that isn't a space or a paragraph end, once each and in order. The answer is the one that the rules give, with or without drawing, and nothing changes if it's "not shown". `line_count` counts those same lines, and gives none exactly when the width is too narrow.
 - A font has the glyphs that it was given, and its `missing` glyph for every other character. It's refused exactly when their heights differ. Its stencils and its labels' table have the same dots as its glyphs.
 - The bits past a bitmap's right edge are always 0. `get` and `word` read the dots that were drawn, `count_lit` counts those that are lit, and two bitmaps of one size with the same dots are equal.
 - A new bitmap is dark. `parse` accepts exactly the pictures that are well formed, and gives their dots. Scaling a bitmap or a font makes each dot a square.
 - When a picture or a font is refused, the place or the character that's named really is wrong.
-- `blit`, `blit_within`, `draw`, `draw_clipped`, `fill`, `scroll`, `tile`, `set` and the two calls that draw text never allocate or panic. Nor do `get`, `count_lit`, or `word` for a word that the bitmap has. Those that loop always finish. Composing a frame of the demo never allocates, on any of its boards.
+- `blit`, `blit_within`, `draw`, `draw_clipped`, `fill`, `scroll`, `tile`, `set`, the three calls that draw text, `fit_in_cell` and `line_count` never allocate or panic. Nor do `get`, `count_lit`, or `word` for a word that the bitmap has. Those that loop always finish. Composing a frame of the demo never allocates, on any of its boards.
 
 Each of those calls has its claim at its top. proved.stet says the main promises again through the public calls alone, and the lemmas are in raster/proofs and text/proofs.
 
 Where the proofs stop:
 - They take each operation's meaning from its row of the table in raster/op.stet. That the rows match their names is tested, for all 64 cases.
 - They're about the source code, and not the vector instructions that it's compiled to. So a script compares the optimized build with plain versions, on bitmaps up to a board's size: blits, whole frames, filling, scrolling, counting, tiling, icons and text. Another does the same without AVX-512, so a processor that has it tries the AVX2 code too. The code for older processors and for ARM is only tried if the scripts are run on one. The other tests compare the unoptimized build with a plain version of their own.
-- Making, parsing, scaling, measuring and rendering are only proved for calls that return.
+- The claims on where lines end share with the code its test for a space or a paragraph's end. The claim that no character is lost has its own, and so has the plain version of a cell that the tests compare with. For cells, the optimized build is only checked by its totals at full size.
+- Making, parsing, scaling, `width_of` and rendering are only proved for calls that return.
 
 Only tested:
+- A cell's defaults, and that a long text takes time in line with its length.
 - The speed, by a generous time limit, that a bitmap with no dots costs no time to draw or scale, and that ordinary icons, labels and fonts are given their quicker ways. Nothing but the benchmarks would show that narrow tiles or whole frames had lost theirs.
 - What `picture` writes, and that `parse` reads it back.
 - The built-in font's pictures, and what the demo draws.
 
-Checked at run time: `word` panics if it's asked for a word that the bitmap doesn't have. So does a negative size or scale, and making a bitmap or a font, or measuring a text, that is too large to address. A bitmap that doesn't fit in memory stops the program.
+Checked at run time: `word` panics if it's asked for a word that the bitmap doesn't have. So does a negative size, scale or gap, and making a bitmap or a font, or taking `width_of` a text, that is too large to address. A bitmap that doesn't fit in memory stops the program.
