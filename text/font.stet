@@ -87,11 +87,50 @@ fn font_of(take alphabet: Alphabet, take glyphs: List<Bitmap>) -> Font {
   claim identical(result.alphabet, alphabet), result.glyphs == glyphs
 
   height = glyphs[missing_number].height
-  band_count = if glyphs.all(suits_stencils) { height.ceil_div(band_height) } else { 0 }
-  bands =
-    List.filled_by(band_count, band => glyphs.map(glyph => Stencil(glyph, band * band_height)))
-  labels = if bands.size == 1 { Labels(bands[0], alphabet) } else { none }
+  bands = bands_of(glyphs, height)
+  labels = labels_of(bands, alphabet)
   Font { height, alphabet, glyphs, bands, labels }
+}
+
+fn bands_of(glyphs: [Bitmap], height: Size) -> List<List<Stencil>> {
+  band_count = if glyphs.all(suits_stencils) { height.ceil_div(band_height) } else { 0 }
+  List.filled_by(band_count, band => glyphs.map(glyph => Stencil(glyph, band * band_height)))
+}
+
+fn labels_of(bands: [List<Stencil>], alphabet: Alphabet) -> Labels? {
+  if bands.size == 1 { Labels(bands[0], alphabet) } else { none }
+}
+
+// Makes the bitmap this character's glyph, in place of any that it had. Like every glyph, it
+// includes the gap that follows it, and has to be as high as the font. This may allocate.
+pub fn Font.set_glyph(edit self, character: Char, take glyph: Bitmap) fails WrongHeight {
+  if glyph.height != @height { fail WrongHeight { character } }
+  number = @own_number(character)
+  if not suits_stencils(glyph) {
+    @glyphs[number] = glyph
+    @bands.clear()
+  } else if suits_stencils(@glyphs[number]) {
+    for band in 0..@bands.size { @bands[band][number] = Stencil(glyph, band * band_height) }
+    @glyphs[number] = glyph
+  } else {
+    // The old glyph may have been all that kept the font from having stencils.
+    @glyphs[number] = glyph
+    @bands = bands_of(@glyphs, @height)
+  }
+
+  @labels = labels_of(@bands, @alphabet)
+}
+
+// Returns a number that the character shares with no other. If it has to be given a new one, that
+// starts with a copy of the glyph for missing characters.
+fn Font.own_number(edit self, character: Char) -> Size {
+  if @alphabet.number_of(Int(character)) == missing_number {
+    @alphabet.add(character)
+    @glyphs.push(@glyphs[missing_number])
+    for edit stencils in @bands { stencils.push(stencils[missing_number]) }
+  }
+
+  @alphabet.number_of(Int(character))
 }
 
 pub fn Font.glyph(self, character: Char) -> read Bitmap {
