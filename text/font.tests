@@ -79,3 +79,23 @@ test "the built-in font has stencils, up to five times its size" {
   factor = each(1..=5)
   expect classic.font().scaled(factor).bands.size == factor
 }
+
+test "the built-in font keeps its quicker ways when it's given ordinary letters" {
+  var font = classic.font()
+  for character in "0àâçèêëîïôøùûÅÆÉÖØÜßăąćčęğıłńőřśšźżŁŠŽ’…".chars {
+    font.set_glyph(character, font.glyph('o'))
+  }
+
+  var board = Bitmap(100, 9)
+  expect font.bands.size == 1
+  expect font.paint_label(edit board, each("B10", "Jyväskylä", "København"), 0, 0)
+}
+
+test "a font has its quicker ways again once its last wide glyph is replaced" {
+  var font = classic.font(), board = Bitmap(100, 9)
+  for character in "AŁ".chars { font.set_glyph(character, Bitmap(33, 9)) }
+  font.set_glyph('A', Bitmap(32, 9))
+  expect font.bands.is_empty()
+  font.set_glyph('Ł', Bitmap(32, 9))
+  expect font.paint_label(edit board, "A1", 0, 0)
+}
