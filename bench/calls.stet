@@ -127,9 +127,27 @@ fn time_cells() {
   }
 }
 
+// The texts' times should match those in `time_text`.
+fn time_given_glyphs() {
+  var font = classic_font()
+  letter = font.render("o")
+  for character in "àâçèêëîïôøùûÅÆÉÖØÜßăąćčęğıłńőřśšźżŁŠŽ’…".chars {
+    font.set_glyph(character, letter)
+  }
+
+  for (name, text) in [("a word", "Boarding"), ("accents", "áéíóüñãö"), ("new letters", "Łódź")] {
+    time("given: {name}", 2000, (edit b, i) => font.draw(edit b, text, x_of(i), y_of(i)))
+  }
+
+  time("give a glyph", 100, (edit _, _) => {
+    font.set_glyph('Ł', letter) catch e { panic("o came from this font: {e}") }
+  })
+}
+
 fn main() {
   time_blits()
   time_tiles()
   time_text()
   time_cells()
+  time_given_glyphs()
 }

@@ -2,6 +2,7 @@ import cli
 import flipdot { Bitmap }
 import ./board { Board }
 import ./cells
+import ./glyphs
 import ./load
 import ./self_check
 
@@ -16,6 +17,7 @@ type Command =
   | load(frames: Size)  // time that many frames of a board that uses every kind of drawing
   | cells(frames: Size)  // time that many frames of 128 cities, each laid out in a cell
   | long(piece: Text, count: Size)  // lay out a text that repeats a piece that many times
+  | glyphs(first: u32, last: u32)  // give a glyph to each character with a code from first to last
   | check(rounds: Size)  // compare random drawing with working one dot at a time
 
 Demo is cli.Cli { command as "COMMAND" }
@@ -30,6 +32,7 @@ fn main() -> u8 {
     :load(frames) => time_load(frames)
     :cells(frames) => time_cells(frames)
     :long(piece, count) => Console.print(cells.lay_out_long_text(piece, count))
+    :glyphs(first, last) => Console.print(glyphs.give_glyphs(first, last))
     :check(rounds) => return check(rounds)
   }
 

@@ -92,12 +92,24 @@ const texts = [
   "Santiago de Querétaro, by way of Málaga",
 ]
 
+// Returns the built-in font with new glyphs, for characters that it had and that it lacked.
+fn font_with_more_glyphs(edit rng: random.Rng) -> Font {
+  var font = classic_font()
+  for character in "1äŁ日".chars {
+    font.set_glyph(character, noise(7, font.height, edit rng)) catch e {
+      panic("the glyph is as high as the font: {e}")
+    }
+  }
+
+  font
+}
+
 // Small pieces have loops of their own. Returns the first that gives the wrong picture, if any
 // does.
 pub fn first_small_mismatch(rounds: Size) -> Text? {
   var rng = random.new(2)
   before = noise(300, 60, edit rng)
-  fonts = [classic_font(), classic_font().scaled(2)]
+  fonts = [classic_font(), classic_font().scaled(2), font_with_more_glyphs(edit rng)]
   for round in 0..rounds {
     op: Op = [:paint, :replace, Op.all[rng.below(16)]][round % 3]
     piece = noise(1 + rng.below(70), 1 + rng.below(20), edit rng)
