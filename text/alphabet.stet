@@ -22,6 +22,12 @@ pub type Alphabet { pub readonly size: Size, page_starts: List<u32>, numbers: Li
     }
   }
 
+  // Only the characters that the font lacks share a number.
+  claim every j in 0..@numbers.size {
+    @numbers[j] == missing_number
+      or @numbers[j] > missing_number and every i in 0..j { @numbers[i] != @numbers[j] }
+  }
+
 // `number_of`, for claims.
 pub spec fn Alphabet.number(self, code: Int) -> Int {
   claim 0 <= result < @size
@@ -29,6 +35,11 @@ pub spec fn Alphabet.number(self, code: Int) -> Int {
   if 0 <= code < ascii_size { return code }
   start = @page_starts.get(code / page_size) else return missing_number
   if code < 0 { missing_number } else { @numbers[start + code % page_size] }
+}
+
+pub proof fn Alphabet.number_is_not_shared(self, code: Int) {
+  require @number(code) != missing_number
+  claim every other: Int { other == code or @number(other) != @number(code) }
 }
 
 pub fn Alphabet.new() -> Alphabet {

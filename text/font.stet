@@ -31,6 +31,9 @@ pub type Font {
     every number, stencil in stencils { stencil.shows(@glyphs[number], band * band_height) }
   }
   claim if @labels is some(labels) { @bands.size == 1 and labels.agree_with(@bands[0], @alphabet) }
+  // However the font came by its glyphs, it has the stencils and the labels that they allow.
+  claim @bands.is_empty() == (@height == 0 or any glyph in @glyphs { not suits_stencils(glyph) })
+  claim (@labels is none) == (@bands.size != 1)
 
 // `glyph`, for claims.
 spec fn Font.glyph_of(self, code: Int) -> Bitmap { @glyphs[@alphabet.number(code)] }
@@ -104,8 +107,20 @@ fn labels_of(bands: [List<Stencil>], alphabet: Alphabet) -> Labels? {
 // Makes the bitmap this character's glyph, in place of any that it had. Like every glyph, it
 // includes the gap that follows it, and has to be as high as the font. This may allocate.
 pub fn Font.set_glyph(edit self, character: Char, take glyph: Bitmap) fails WrongHeight {
+  claim fails == (glyph.height != old @height)
+  claim if fails WrongHeight { character: named } {
+    named == character and identical(self, old self)
+  }
+
+  claim if succeeds {
+    @height == old @height and every code: Size {
+      @glyph_of(code) == if code == Int(character) { old glyph } else { (old self).glyph_of(code) }
+    }
+  }
+
   if glyph.height != @height { fail WrongHeight { character } }
   number = @own_number(character)
+  proof @alphabet.number_is_not_shared(Int(character))
   if not suits_stencils(glyph) {
     @glyphs[number] = glyph
     @bands.clear()
@@ -124,6 +139,9 @@ pub fn Font.set_glyph(edit self, character: Char, take glyph: Bitmap) fails Wron
 // Returns a number that the character shares with no other. If it has to be given a new one, that
 // starts with a copy of the glyph for missing characters.
 fn Font.own_number(edit self, character: Char) -> Size {
+  claim result == @alphabet.number(Int(character)), result != missing_number
+  claim @height == old @height, every code: Size { @glyph_of(code) == (old self).glyph_of(code) }
+
   if @alphabet.number_of(Int(character)) == missing_number {
     @alphabet.add(character)
     @glyphs.push(@glyphs[missing_number])
