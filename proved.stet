@@ -119,6 +119,32 @@ pub fn a_letter_is_its_glyph(
   written == drawn
 }
 
+// A character is drawn as the bitmap that it was given. Any other is drawn as before, whether or
+// not the font has it, and so is every character after a refusal.
+pub fn a_new_glyph_shows_only_in_its_character(
+  board: Bitmap,
+  before: Font,
+  given: Char,
+  bitmap: Bitmap,
+  character: Char,
+  at: (Int, Int),
+  op: Op,
+) -> Bool {
+  claim result
+
+  var after = copy before
+  _ = after.set_glyph(given, bitmap) catch _ {}
+  is_new = character == given and bitmap.height == before.height
+  var text = ""
+  text.push_char(character)
+  proof utf8_one(Int(character))
+  var written = copy board, drawn = copy board
+  after.draw(edit written, text, at.0, at.1, op)
+  drawn.draw(if is_new { bitmap } else { before.glyph(character) }, at.0, at.1, op)
+  proof same_dots_are_equal(written, drawn)
+  written == drawn
+}
+
 pub fn blinking_leaves_no_trace(before: Bitmap, font: Font, text: Str, area: Rect) -> Bool {
   claim result
 
