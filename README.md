@@ -71,6 +71,48 @@ These may follow the cell, in this order or by name, as in `gap: 0`:
 
 The answer is `:whole`, `:shortened` or `:not_shown`. To choose a shorter name or a smaller font first, `font.fit_in_cell(text, cell)` gives the same answer without drawing, and may be given a `gap` and a `mark`. NOTES.md has the exact rules.
 
+## One more glyph
+A character that a font lacks is drawn as a box. `set_glyph` gives it a glyph, or replaces the one that it has, in the built-in font, your own or a scaled one. It allocates, so do it while you set the board up.
+
+```stet
+import local/flipdot { Bitmap, classic_font }
+
+fn main() {
+  var font = classic_font()
+  barred_l = Bitmap.parse("""
+    .#.....
+    .#.....
+    .#.#...
+    .##....
+    ##.....
+    .#.....
+    .#####.
+    .......
+    .......
+    """)
+  font.set_glyph('Ł', barred_l)
+  font.set_glyph('ź', font.glyph('z'))  // A glyph can be another character's,
+  font.set_glyph('…', font.render("..."))  // or a whole text.
+  Console.print(font.render("Łódź…").picture())
+}
+```
+
+That prints:
+
+    .#........#......#.............
+    .#.......#.......#.............
+    .#.#....###...####.#####.......
+    .##....#...#.#...#....#........
+    ##.....#...#.#...#...#.........
+    .#.....#...#.#...#..#..........
+    .#####..###...####.#####.#.#.#.
+    ...............................
+    ...............................
+
+The bitmap includes the gap after the character. It has to be as high as the font, or the call fails with `WrongHeight` and changes nothing. The font keeps its own copy of the bitmap. Fonts that were copied or scaled from it earlier don't change, so give the glyphs first, and then scale.
+
+While a font has a glyph that's over 32 dots wide, all its text is drawn more slowly (see Speed). So draw a wide logo as a bitmap.
+
 ## The calls
 x grows to the right and y downward. A position or a rectangle may be anywhere, and whatever lies off a bitmap is left out.
 
@@ -87,6 +129,7 @@ x grows to the right and y downward. A position or a rectangle may be anywhere, 
 | `b.word(n, y)` | Reads dots 64n to 64n + 63 of a row, leftmost in the lowest bit, for a board's driver |
 | `b.count_lit()`, `b.picture()`, `b.scaled(n)` | Counts the lit dots, writes them as text, or makes a larger copy |
 | `classic_font()`, `Font(glyphs, missing)`, `font.scaled(n)` | The built-in font, which is 9 dots high, your own, or a larger one |
+| `font.glyph(character)`, `font.set_glyph(character, bitmap)` | Reads a character's glyph, or gives it one |
 | `font.draw(edit b, text, x, y)`, `font.draw_clipped(edit b, text, window, x, y)` | Draws a line of text |
 | `font.width_of(text)`, `font.render(text)` | Measures a line, or makes a bitmap of it |
 | `font.draw_in_cell(edit b, text, cell)`, `font.fit_in_cell(text, cell)` | Lays a text out in a cell and says how much of it is shown, or just says so |
@@ -116,7 +159,7 @@ src/demo is a departure board with made-up flights, airline icons, blinking gate
     tmp/demo cells 50000              # times one of 128 cities in cells
 
 ## Speed
-The boards of `bench` and `load` have 332,160 dots and list 120 or more flights, and every letter is drawn again in every frame. 50,000 frames of either take about 0.7 seconds on one core of an Intel Xeon with AVX-512, or 0.9 with just AVX2. The busier one runs in about 630 KB of memory. One blit of a whole board takes about a microsecond. Laying out 128 cities in cells in each of 50,000 frames takes about half a second, and a text of a million letters takes a few milliseconds. bench/calls.stet times single calls.
+The boards of `bench` and `load` have 332,160 dots and list 120 or more flights, and every letter is drawn again in every frame. 50,000 frames of either take about 0.7 seconds on one core of an Intel Xeon with AVX-512, or 0.9 with just AVX2. The busier one runs in about 630 KB of memory. One blit of a whole board takes about a microsecond. Laying out 128 cities in cells in each of 50,000 frames takes about half a second, and a text of a million letters takes a few milliseconds. Giving the built-in font a glyph takes about 2 microseconds, however many it has been given. bench/calls.stet times single calls.
 
 Words are stored in upright strips, 64 dots wide, and not in rows. The shift and the edge mask are then the same all the way down a strip, so even a single letter is drawn with vector instructions. raster/bitmap.stet describes the layout, and raster/strip.stet has the inner loops. The commonest drawing has quicker ways, which are chosen for you:
 
@@ -136,9 +179,10 @@ Proved, for every bitmap, font, text, operation, position and rectangle, and whi
 - A cell's text is broken into lines, shortened and placed by the rules in NOTES.md, and the picture is just those lines, each drawn in full. No dot outside the cell changes, so it never cuts through a character.
 - If a cell's answer is whole, its lines have every character that isn't a space or a paragraph end, once each and in order. The answer is the one that the rules give, with or without drawing, and nothing changes if it's "not shown". `line_count` counts those same lines, and gives none exactly when the width is too narrow.
 - A font has the glyphs that it was given, and its `missing` glyph for every other character. It's refused exactly when their heights differ. Its stencils and its labels' table have the same dots as its glyphs.
+- `set_glyph` makes the bitmap that character's glyph, for all the drawing, measuring and scaling that's listed here, and changes no other character's. It's refused exactly when the height is wrong, and then changes nothing. Whether a font has stencils and a labels' table depends only on its glyphs, and not on how it came by them.
 - The bits past a bitmap's right edge are always 0. `get` and `word` read the dots that were drawn, `count_lit` counts those that are lit, and two bitmaps of one size with the same dots are equal.
 - A new bitmap is dark. `parse` accepts exactly the pictures that are well formed, and gives their dots. Scaling a bitmap or a font makes each dot a square.
-- When a picture or a font is refused, the place or the character that's named really is wrong.
+- When a picture, a font or a glyph is refused, the place or the character that's named really is wrong.
 - `blit`, `blit_within`, `draw`, `draw_clipped`, `fill`, `scroll`, `tile`, `set`, the three calls that draw text, `fit_in_cell` and `line_count` never allocate or panic. Nor do `get`, `count_lit`, or `word` for a word that the bitmap has. Those that loop always finish. Composing a frame of the demo never allocates, on any of its boards.
 
 Each of those calls has its claim at its top. proved.stet says the main promises again through the public calls alone, and the lemmas are in raster/proofs and text/proofs.
@@ -147,11 +191,12 @@ Where the proofs stop:
 - They take each operation's meaning from its row of the table in raster/op.stet. That the rows match their names is tested, for all 64 cases.
 - They're about the source code, and not the vector instructions that it's compiled to. So a script compares the optimized build with plain versions, on bitmaps up to a board's size: blits, whole frames, filling, scrolling, counting, tiling, icons and text. Another does the same without AVX-512, so a processor that has it tries the AVX2 code too. The code for older processors and for ARM is only tried if the scripts are run on one. The other tests compare the unoptimized build with a plain version of their own.
 - The claims on where lines end share with the code its test for a space or a paragraph's end. The claim that no character is lost has its own, and so has the plain version of a cell that the tests compare with. For cells, the optimized build is only checked by its totals at full size.
-- Making, parsing, scaling, `width_of` and rendering are only proved for calls that return.
+- Making, parsing, scaling, `set_glyph`, `width_of` and rendering are only proved for calls that return.
 
 Only tested:
 - A cell's defaults, and that a long text takes time in line with its length.
 - The speed, by a generous time limit, that a bitmap with no dots costs no time to draw or scale, and that ordinary icons, labels and fonts are given their quicker ways. Nothing but the benchmarks would show that narrow tiles or whole frames had lost theirs.
+- That giving a glyph is quick, even to every character in Unicode. That it changes no other font, and that the bitmap can be changed afterwards, are tested too, and follow from Stet's rule that each variable has its own value.
 - What `picture` writes, and that `parse` reads it back.
 - The built-in font's pictures, and what the demo draws.
 
