@@ -159,7 +159,7 @@ src/demo is a departure board with made-up flights, airline icons, blinking gate
     tmp/demo cells 50000              # times one of 128 cities in cells
 
 ## Speed
-The boards of `bench` and `load` have 332,160 dots and list 120 or more flights, and every letter is drawn again in every frame. 50,000 frames of either take about 0.7 seconds on one core of an Intel Xeon with AVX-512, or 0.9 with just AVX2. The busier one runs in about 630 KB of memory. One blit of a whole board takes about a microsecond. Laying out 128 cities in cells in each of 50,000 frames takes about half a second, and a text of a million letters takes a few milliseconds. Giving the built-in font a glyph takes about 2 microseconds, however many it has been given. bench/calls.stet times single calls.
+The boards of `bench` and `load` have 332,160 dots and list 120 or more flights, and every letter is drawn again in every frame. 50,000 frames of either take about 0.7 seconds on one core of an Intel Xeon with AVX-512, or 0.9 with just AVX2. The busier one runs in about 630 KB of memory. One blit of a whole board takes about a microsecond. Laying out 128 cities in cells in each of 50,000 frames takes about half a second, and a text of a million letters takes a few milliseconds. Giving the built-in font an ordinary letter takes about 2 microseconds, however many it has been given. bench/calls.stet times single calls.
 
 Words are stored in upright strips, 64 dots wide, and not in rows. The shift and the edge mask are then the same all the way down a strip, so even a single letter is drawn with vector instructions. raster/bitmap.stet describes the layout, and raster/strip.stet has the inner loops. The commonest drawing has quicker ways, which are chosen for you:
 
