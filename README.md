@@ -174,28 +174,35 @@ Words are stored in upright strips, 64 dots wide, and not in rows. The shift and
 ## What's proved, and what's tested
 Proved, for every bitmap, font, text, operation, position and rectangle, and whichever of the quicker ways is taken:
 - A blit gives the same picture as working one dot at a time, and dots outside the clipped rectangle never change. `blit_within` gives the same bitmap as a blit from a copy that was set aside first.
-- `set`, `draw`, `draw_clipped`, `fill`, `scroll` and `tile` do to each dot what the table of calls says, and change no dot outside their rectangle or window. An icon comes out exactly as a blit of it would.
+- `set`, `draw`, `draw_clipped`, `fill`, `scroll` and `tile` do to each dot what the table of calls says, and change no dot outside their rectangle or window. `draw` gives the same bitmap as a blit of the whole source.
 - A line of text is its characters' glyphs, edge to edge, combined into just the dots that are in its window. `width_of` and `render` give that same line's width and dots.
 - A cell's text is broken into lines, shortened and placed by the rules in NOTES.md, and the picture is just those lines, each drawn in full. No dot outside the cell changes, so it never cuts through a character.
-- If a cell's answer is whole, its lines have every character that isn't a space or a paragraph end, once each and in order. The answer is the one that the rules give, with or without drawing, and nothing changes if it's "not shown". `line_count` counts those same lines, and gives none exactly when the width is too narrow.
-- A font has the glyphs that it was given, and its `missing` glyph for every other character. It's refused exactly when their heights differ. Its stencils and its labels' table have the same dots as its glyphs.
-- `set_glyph` makes the bitmap that character's glyph, for all the drawing, measuring and scaling that's listed here, and changes no other character's. It's refused exactly when the height is wrong, and then changes nothing. Whether a font has stencils and a labels' table depends only on its glyphs, and not on how it came by them.
+- If a cell's answer is whole, its lines have every character that isn't a space or a paragraph end, once each and in order.
+- A cell's answer is the one that the rules give, with or without drawing, and nothing is drawn if it's "not shown". `line_count` counts the lines that the whole text needs, and gives none exactly when the width is too narrow.
+- A font has the glyphs that it was given, and its `missing` glyph for every other character. It's refused exactly when their heights differ.
+- `set_glyph` makes the bitmap that character's glyph, for all the drawing, measuring and scaling that's listed here, and changes no other character's. It's refused exactly when the height is wrong, and then changes nothing.
+- A font that was given glyphs later is as ready for the quicker ways as one that was made with them. That drawing takes those ways is only tested.
 - The bits past a bitmap's right edge are always 0. `get` and `word` read the dots that were drawn, `count_lit` counts those that are lit, and two bitmaps of one size with the same dots are equal.
-- A new bitmap is dark. `parse` accepts exactly the pictures that are well formed, and gives their dots. Scaling a bitmap or a font makes each dot a square.
+- A new bitmap is dark. `parse` accepts a picture exactly when its lines are of one length and have only `#` and `.`, and gives its dots. Scaling a bitmap or a font makes each dot a square.
 - When a picture, a font or a glyph is refused, the place or the character that's named really is wrong.
-- `blit`, `blit_within`, `draw`, `draw_clipped`, `fill`, `scroll`, `tile`, `set`, the three calls that draw text, `fit_in_cell` and `line_count` never allocate or panic. Nor do `get`, `count_lit`, or `word` for a word that the bitmap has. Those that loop always finish. Composing a frame of the demo never allocates, on any of its boards.
+- Drawing never allocates, panics or hangs. That's `blit`, `blit_within`, `draw`, `draw_clipped`, `fill`, `scroll`, `tile`, `set` and the three calls that draw text. Nor do `fit_in_cell`, `line_count`, `get`, `count_lit`, or `word` for a word that the bitmap has.
+- Composing a frame of the demo never allocates, on any of its boards.
 
 Each of those calls has its claim at its top. proved.stet says the main promises again through the public calls alone, and the lemmas are in raster/proofs and text/proofs.
 
 Where the proofs stop:
-- They take each operation's meaning from its row of the table in raster/op.stet. That the rows match their names is tested, for all 64 cases.
-- They're about the source code, and not the vector instructions that it's compiled to. So a script compares the optimized build with plain versions, on bitmaps up to a board's size: blits, whole frames, filling, scrolling, counting, tiling, icons and text. Another does the same without AVX-512, so a processor that has it tries the AVX2 code too. The code for older processors and for ARM is only tried if the scripts are run on one. The other tests compare the unoptimized build with a plain version of their own.
-- The claims on where lines end share with the code its test for a space or a paragraph's end. The claim that no character is lost has its own, and so has the plain version of a cell that the tests compare with. For cells, the optimized build is only checked by its totals at full size.
-- Making, parsing, scaling, `set_glyph`, `width_of` and rendering are only proved for calls that return.
+- The proofs about cells pass in this package, but fail in a program that imports it. So for now `stet release` refuses a program that calls `draw_in_cell`, `fit_in_cell` or `line_count`, though `stet build` works. See REVIEWS.md.
+- "Never allocates" is about the call, and not its arguments. If you pass a bitmap as its own source, your program copies it first, so use `blit_within`. To check your own code, write `claim never allocates` in the function that draws your frame.
+- The proofs take each operation's meaning from its row of the table in raster/op.stet. That the rows match their names is tested, for all 64 cases.
+- The proofs are about the source code, and not the vector instructions that it's compiled to. So scripts compare the optimized build with working one dot at a time, with and without AVX-512, on bitmaps up to a board's size. For cells they only check totals. The code for processors without AVX2, and for ARM, is only tried if the scripts are run on one.
+- The proofs of where lines end trust the code to say what's a space or a paragraph's end, which is tested. The proof that no character is lost doesn't depend on that.
+- Making, parsing, scaling, `set_glyph`, `width_of` and rendering are proved to give the right answer, but not that they never panic or hang.
 
 Only tested:
-- A cell's defaults, and that a long text takes time in line with its length.
-- The speed, by a generous time limit, that a bitmap with no dots costs no time to draw or scale, and that ordinary icons, labels and fonts are given their quicker ways. Nothing but the benchmarks would show that narrow tiles or whole frames had lost theirs.
+- The defaults, such as `:paint` for text, a dark space behind a scroll, and a cell's gap and mark.
+- That a long text takes time in line with its length.
+- The speed, by a generous time limit, and that a bitmap with no dots costs no time to draw or scale.
+- That ordinary icons, labels and fonts take their quicker ways. Nothing but the benchmarks would show that narrow tiles or whole frames had lost theirs.
 - That giving a glyph is quick, even to every character in Unicode. That it changes no other font, and that the bitmap can be changed afterwards, are tested too, and follow from Stet's rule that each variable has its own value.
 - What `picture` writes, and that `parse` reads it back.
 - The built-in font's pictures, and what the demo draws.
