@@ -1,5 +1,38 @@
 # Reviews
 
+## 2027-01-06, second review, at 4028f1e
+One new bug, and the first review's is still open. No wrong picture, wrong answer or unexpected panic was found.
+
+### Bug: a program that keeps the built-in font in a constant can't be released
+- **Input.** Make a program and add the package as in the first review, below. Put this in src/main.stet, and run `stet check --fix`, `stet accept` and `stet release`. It uses no cells.
+
+  ```stet
+  import local/flipdot { classic_font }
+
+  const font = classic_font()
+
+  fn main() { Console.print(font.render("Oslo").picture()) }
+  ```
+- **Right answer.** The release is built. SPEC.md asks for "a package that other programs import", README.md says to make your fonts once, and a constant is the plain way to do that. The program has no claims of its own.
+- **What happened.** It exits with 1 and builds nothing: `release: FAILED: the claim at deps/local.flipdot/text/font.stet:30 isn't proved`. The reason given is `` `font` couldn't be proved to preserve it. The search reached its limit``. `stet prove` fails too, and `--thorough` helps neither. A constant of `classic_font().scaled(2)` is refused for the same claim. README.md doesn't warn of this.
+- **What still works.** The program releases if the font is made in `main`. So do constants that hold an icon, a rendered notice, a whole board, or a tiny font of one's own. With `stet build`, both constant fonts drew the same as ones made at run time, for the first 600 characters under all sixteen operations. `stet prove deps` passes in the failing program.
+
+### For the owner to decide
+The first three follow the rules in NOTES.md, but could mislead a passenger.
+- **Shortening can cut a number, and leave another that looks real.** "Gate B12 closed" in a cell of 45 by 9 is shown as "Gate B1...".
+- **A minus sign counts as a hyphen.** "Oslo -5 C" in a cell of 32 by 19 is shown as "Oslo -" above "5 C", and the answer is whole.
+- **Text that looks ordinary can have boxes in it.** A no-break space or a tab is a box, and "Zürich" with its accent as a separate character (U+0308) is "Zu", a box and "rich". A cell still answers whole, and no call says directly whether a font has a character.
+- **A pattern that's over 64 dots wide and only a few high tiles slowly.** Covering a 960 by 346 board took 4 microseconds with a 64 by 1 pattern, 152 with 65 by 1, and 16 with 65 by 9. At worst that's 8 seconds for 50,000 frames.
+- **A wrapper for another language can't export a call that takes an `Op` or a `Rect`.** A build for Python refuses them as "in a private module". With plain numbers it works. It only matters if the board's software isn't in Stet.
+
+### What was tried
+- The code for x86 without AVX2, which the first review couldn't run. The demo was made to take it under a debugger, and a profile confirmed that it did. `check 800` matched, the totals for `load`, `bench` and `cells` were the scripts', and 50,000 frames of `load` took 2.6 seconds. **The code for ARM is still not run**, though a program releases for it.
+- The demo built for WebAssembly, for JavaScript, with `--min` and with `--dev`. Each passed `check 100`, and had the plain build's totals. JavaScript is the slowest, at about 1,200 frames of `load` a second.
+- Importers that say `must only panic explicitly`, that claim that their frame never panics or hangs, that claim that a dot is left alone, and that make their own font and catch its failures. All release, and so do a package built on this one and its wrapper for Python.
+- Sixteen jobs on several cores, sharing one font while each gave a glyph to its own copy. Their totals matched running them in turn.
+- Times for boards from 1 by 330,000 to 330,000 by 1, for fonts scaled up to 38 times, and for a notice of 10,000 letters drawn from far off the left edge.
+- By eye: every built-in glyph, the large board just before midnight, and `play` in a terminal of exactly 120 by 25.
+
 ## 2027-01-06, at da517af
 One bug. No wrong picture, wrong answer or unexpected panic was found.
 
