@@ -18,6 +18,7 @@ None.
 12. Giving a character a glyph changes no other character, and those that the font still lacks are drawn as before.
 13. It changes no other font: not a copy, one that was scaled earlier, or a fresh built-in font.
 14. Once the built-in font has been given a few dozen ordinary letters, it draws as quickly as it did without them, and still allocates nothing.
+15. A program that imports the package and uses it as README.md shows can be released, with no claims or proofs of its own.
 
 ## Other rules
 - A rectangle whose width or height is zero or negative is empty. It isn't turned round.

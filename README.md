@@ -191,14 +191,13 @@ Proved, for every bitmap, font, text, operation, position and rectangle, and whi
 Each of those calls has its claim at its top. proved.stet says the main promises again through the public calls alone, and the lemmas are in raster/proofs and text/proofs.
 
 Where the proofs stop:
-- The proofs about cells pass in this package, but fail in a program that imports it. So for now `stet release` refuses a program that calls `draw_in_cell`, `fit_in_cell` or `line_count`, though `stet build` works. See REVIEWS.md.
 - "Never allocates" is about the call, and not its arguments. If you pass a bitmap as its own source, your program copies it first, so use `blit_within`. To check your own code, write `claim never allocates` in the function that draws your frame.
 - The proofs take each operation's meaning from its row of the table in raster/op.stet. That the rows match their names is tested, for all 64 cases.
 - The proofs are about the source code, and not the vector instructions that it's compiled to. So scripts compare the optimized build with working one dot at a time, with and without AVX-512, on bitmaps up to a board's size. For cells they only check totals. The code for processors without AVX2, and for ARM, is only tried if the scripts are run on one.
-- The proofs of where lines end trust the code to say what's a space or a paragraph's end, which is tested. The proof that no character is lost doesn't depend on that.
 - Making, parsing, scaling, `set_glyph`, `width_of` and rendering are proved to give the right answer, but not that they never panic or hang.
 
 Only tested:
+- That a program which imports the package can be released, with no claims or proofs of its own. Scripts release the examples above, and a program that makes every call.
 - The defaults, such as `:paint` for text, a dark space behind a scroll, and a cell's gap and mark.
 - That a long text takes time in line with its length.
 - The speed, by a generous time limit, and that a bitmap with no dots costs no time to draw or scale.

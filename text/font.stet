@@ -8,7 +8,8 @@ import ../raster/rect { Rect, Span }
 import ./alphabet { Alphabet, ascii_size, missing_number }
 import ./label { Labels, too_wide }
 import ./paragraphs {
-  after_spaces, ends_paragraph, is_blank, next_start, skip_spaces, start_after, trimmed_size,
+  after_spaces, before_blanks, ends_paragraph, has_blank_at, is_blank, next_start,
+  paragraph_ends_at, skip_spaces, start_after, trimmed_size,
 }
 import ./stencil { Stencil, band_dot, draw_band, suits_stencils }
 

@@ -32,21 +32,23 @@ pub fn Font.line_count(self, text: Str, width: Int) -> Size? {
 }
 
 spec fn Font.is_too_narrow(self, text: Str, width: Int) -> Bool {
-  width <= 0 and trimmed_size(text) > 0 or any at in 0..text.size { @is_too_wide(text, at, width) }
+  width <= 0 and before_blanks(text, text.size) > 0
+    or any at in 0..text.size { @is_too_wide(text, at, width) }
 }
 
 // True if a character that's wider than this starts at the byte, and isn't a blank.
 spec fn Font.is_too_wide(self, text: Str, at: Int, width: Int) -> Bool {
   0 <= at < text.size
     and text.is_boundary(at)
-    and not is_blank(text, at)
+    and not has_blank_at(text, at)
     and @span_width(text, at, at + utf8_width(text[at])) > width
 }
 
 // True if there's more than blanks left at the start of just this many lines.
 spec fn Font.has_lines(self, text: Str, width: Int, count: Int) -> Bool {
-  @line_start(text, width, count) >= trimmed_size(text)
-    and every number in 0..count { @line_start(text, width, number) < trimmed_size(text) }
+  size = before_blanks(text, text.size)
+  @line_start(text, width, count) >= size
+    and every number in 0..count { @line_start(text, width, number) < size }
 }
 
 // Returns the byte at which a line starts. The first line's number is 0.
@@ -98,7 +100,7 @@ inline fn Font.longest_line(self, text: Str, start: Size, width: Int, splits_wor
     decreases text.size - at
     invariant start <= line.end <= at, text.is_boundary(at), @is_line(text, line, start, width)
     invariant used == @span_width(text, start, at), 0 <= used <= max(width, 0)
-    invariant every before in start..at { not ends_paragraph(text, before) }
+    invariant every before in start..at { not paragraph_ends_at(text, before) }
     invariant line.end == start or @may_end(text, start, line.end, width, splits_words)
     invariant every end in line.end + 1..=at { not @may_end(text, start, end, width, splits_words) }
 
@@ -146,8 +148,8 @@ spec fn Font.may_end(
     and text.is_boundary(end)
     and @span_width(text, start, end) <= width
     and text[end - 1] != ' '
-    and (splits_words or text[end - 1] == '-' or is_blank(text, end))
-    and every at in start..end { not ends_paragraph(text, at) }
+    and (splits_words or text[end - 1] == '-' or has_blank_at(text, end))
+    and every at in start..end { not paragraph_ends_at(text, at) }
 }
 
 // The characters in some of a text's bytes.

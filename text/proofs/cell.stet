@@ -38,7 +38,27 @@ spec fn Font.shown_lines(self, text: Str, width: Int, plan: Plan, mark: Str) -> 
     result[number] == @shown_line(text, width, plan, mark, number)
   }
 
-  range_list(0, plan.line_count).map(number => @shown_line(text, width, plan, mark, number))
+  @first_lines(text, width, plan, mark, plan.line_count)
+}
+
+// This isn't a `map`, since that's code, and so couldn't be given a proof's text.
+spec fn Font.first_lines(
+  self,
+  text: Str,
+  width: Int,
+  plan: Plan,
+  mark: Str,
+  count: Int,
+) -> [[Int]] {
+  decreases count
+  claim result.size == max(count, 0)
+  claim every number in 0..count {
+    result[number] == @shown_line(text, width, plan, mark, number)
+  }
+
+  if count <= 0 { return [] }
+  @first_lines(text, width, plan, mark, count - 1)
+    + [@shown_line(text, width, plan, mark, count - 1)]
 }
 
 spec fn Font.shown_line(self, text: Str, width: Int, plan: Plan, mark: Str, number: Int) -> [Int] {

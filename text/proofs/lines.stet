@@ -54,7 +54,7 @@ proof fn Font.only_a_wide_character_stops_a_line(self, text: Str, start: Int, wi
 
   end = @line_end(text, start, width)
   claim if end == start {
-    ends_paragraph(text, start) or @is_too_wide(text, start, width)
+    paragraph_ends_at(text, start) or @is_too_wide(text, start, width)
   } by {
     character_at(text, start)
   }

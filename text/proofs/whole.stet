@@ -24,7 +24,7 @@ spec fn kept_from(text: Str, at: Int) -> [Int] { without_blanks(span(text, at, t
 proof fn blanks_are_dropped(text: Str, start: Int, end: Int) {
   require start <= end <= text.size,
     text.is_boundary(start),
-    every at in start..end { is_blank(text, at) }
+    every at in start..end { has_blank_at(text, at) }
   decreases end - start
   claim kept_from(text, start) == kept_from(text, end)
 
@@ -33,7 +33,7 @@ proof fn blanks_are_dropped(text: Str, start: Int, end: Int) {
 
 proof fn a_line_is_kept(text: Str, start: Int, end: Int) {
   require start <= end, text.is_boundary(start), text.is_boundary(end)
-  require every at in start..end { not ends_paragraph(text, at) }
+  require every at in start..end { not paragraph_ends_at(text, at) }
   decreases end - start
   claim kept_from(text, start)
     == span(text, start, end).filter(code => code != ' ') + kept_from(text, end)
