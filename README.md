@@ -1,5 +1,5 @@
 # flipdot
-One-bit bitmaps for a flip-dot board, and a blitter that combines any rectangle of one with another under any of the sixteen raster operations. Text and scrolling are built on it. Make your bitmaps and fonts once, and drawing then allocates nothing.
+One-bit bitmaps for a flip-dot board, and a blitter that combines any rectangle of one with another under any of the sixteen raster operations. Text and scrolling are built on it. Make your bitmaps and fonts once, in `main` or in constants, and drawing then allocates nothing.
 
 Add it to a program with `stet add PATH/TO/flipdot local/flipdot`.
 
@@ -197,7 +197,7 @@ Where the proofs stop:
 - Making, parsing, scaling, `set_glyph`, `width_of` and rendering are proved to give the right answer, but not that they never panic or hang.
 
 Only tested:
-- That a program which imports the package can be released, with no claims or proofs of its own. Scripts release the examples above, and a program that makes every call.
+- That a program which imports the package can be released, with no claims or proofs of its own. Scripts release the examples above, a program that makes every call, and programs with fonts and bitmaps in constants. One exception is known: Stet refuses a constant whose fonts are made by `List.filled_by`. Write `const fonts = [1, 2, 3].map(n => classic_font().scaled(n))` instead.
 - The defaults, such as `:paint` for text, a dark space behind a scroll, and a cell's gap and mark.
 - That a long text takes time in line with its length.
 - The speed, by a generous time limit, and that a bitmap with no dots costs no time to draw or scale.

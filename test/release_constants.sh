@@ -58,7 +58,7 @@ const low = own_font(2)
 const high = own_font(20)
 const given = with_glyph(7)
 const wide = with_glyph(33)
-const sizes = List.filled_by(6, i => classic_font().scaled(i + 1))
+const sizes = [1, 2, 3, 4, 5, 6].map(factor => classic_font().scaled(factor))
 const style = Style { font: classic_font(), icon: Bitmap.parse("#.\n.#") }
 const notice = classic_font().render("Now boarding * ".repeat(20))
 const icons = List.filled_by(200, i => speckled(16, 16, i))

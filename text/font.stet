@@ -22,6 +22,10 @@ pub type Font {
   // From the top down. It's empty if a glyph is too large for stencils.
   bands: List<List<Stencil>>,
   labels: Labels?,  // Only a font of one band has them.
+  // A font that's in a constant has to meet the claims below. Given only data, the prover goes over
+  // it dot by dot, and gives up. This field is never worked out, so it goes by the code that made
+  // the font instead. It takes no memory.
+  made_by_code: ProofOnly<Bool>,
 }
   claim @glyphs.size == @alphabet.size
   claim every i in 0..@bands.size { @bands[i].size == @alphabet.size }
@@ -93,7 +97,7 @@ fn font_of(take alphabet: Alphabet, take glyphs: List<Bitmap>) -> Font {
   height = glyphs[missing_number].height
   bands = bands_of(glyphs, height)
   labels = labels_of(bands, alphabet)
-  Font { height, alphabet, glyphs, bands, labels }
+  Font { height, alphabet, glyphs, bands, labels, made_by_code: proof_only(true) }
 }
 
 fn bands_of(glyphs: [Bitmap], height: Size) -> List<List<Stencil>> {
