@@ -60,6 +60,29 @@ test "a shortened line takes as many characters as fit with the mark" {
   check(city, Rect(0, 0, 70, 9), :shortened, [("Frankfurt am", 0, 0)], mark: "")
 }
 
+test "a shortened line loses all of a number that it would have cut" {
+  gate = "Gate B12 closed"
+  check(gate, Rect(0, 0, each(45, 50), 9), :shortened, [("Gate B...", 0, 0)])
+  check(gate, Rect(0, 0, 51, 9), :shortened, [("Gate B12...", 0, 0)])
+  check(gate, Rect(0, 0, 40, 9), :shortened, [("Gate B", 0, 0)], mark: "")
+  check(gate, Rect(0, 0, 45, 9), :shortened, [("Gate B12", 0, 0)], mark: "")
+}
+
+test "the spaces before a lost number are dropped, and the line is placed without it" {
+  check("Gate 112 closed", Rect(0, 0, 45, 9), :shortened, [("Gate...", 0, 0)])
+  check("Gate 112 closed", Rect(0, 0, 45, 9), :shortened, [("Gate...", 16, 0)], :right)
+}
+
+test "a colon ends a run of digits" {
+  check("Delayed to 10:45", Rect(0, 0, 80, 9), :shortened, [("Delayed to 10:...", 0, 0)])
+}
+
+test "a number that's too wide is split between lines, but never by the mark" {
+  check("1234567890", Rect(0, 0, 40, 9), :shortened, [("...", 0, 0)])
+  check("1234567890", Rect(0, 0, 40, 19), :whole, [("123456", 0, 0), ("7890", 0, 10)])
+  check("1234567890123456", Rect(0, 0, 40, 19), :shortened, [("123456", 0, 0), ("...", 0, 10)])
+}
+
 test "each line is centered, with any mark" {
   (first, second, third) = ("Self check-", "in closes", "at 09:40")
   check(
@@ -163,4 +186,8 @@ test "a million letters with no space are split into lines, or shortened" {
   letters = "a".repeat(1_000_000)
   expect classic_font().line_count(letters, 60) == 100_000
   check(letters, Rect(0, 0, 60, 9), :shortened, [("aaaaaaaaa...", 0, 0)])
+}
+
+test "a million digits are shortened to the mark alone" {
+  check("1234567890".repeat(100_000), Rect(0, 0, 60, 9), :shortened, [("...", 0, 0)])
 }
