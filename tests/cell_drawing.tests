@@ -1,6 +1,6 @@
 import flipdot { Across, Bitmap, Down, Fit, Font, Gap, Op, Rect, classic_font }
 import sim
-import ./cell_model { any_font, any_mark, any_notice, plain_draw, plain_layout }
+import ./cell_model { any_font, any_mark, any_notice, any_numbers, plain_draw, plain_layout }
 import ./model { extremes, is_in, near, noise }
 
 // Checks the answer in the built-in font, and that the picture is these lines at these places.
@@ -152,6 +152,14 @@ test "a cell matches the plain version" (across: Across, down: Down, op: Op, see
     cell = Rect(near(40), near(12), Sim.below(50) - 1, Sim.below(45) - 1)
     (text, gap, mark) = (any_notice(), Sim.below(4), any_mark())
     check_with_plain(font, dots.bitmap(), text, cell, across, down, gap, mark, each_op)
+  }
+}
+
+test "a cell of numbers matches the plain version" (across: Across, seed: u8) {
+  (font, board) = (any_font(), Bitmap(50, 40))
+  for _ in 0..5 {
+    cell = Rect(0, 0, 1 + Sim.below(20 + seed % 30), (font.height + 1) * (1 + Sim.below(3)))
+    check_with_plain(font, board, any_numbers(), cell, across, :top, 1, any_mark(), :paint)
   }
 }
 

@@ -4,6 +4,8 @@ import flipdot { Across, Bitmap, Down, Fit, Font, Gap, Op, Rect, classic_font }
 import sim
 import ./model { noise }
 
+const digits = ascii_set("0123456789")
+
 fn paragraphs(text: Str) -> List<Text> {
   kept = text.replace("\r\n", "\n").trim_end_chars(ascii_set(" \n"))
   if kept.is_empty() { [] } else { kept.split('\n').map(paragraph => copy paragraph) }
@@ -63,10 +65,14 @@ pub fn plain_layout(font: Font, text: Str, cell: Rect, gap: Gap, mark: Str) -> (
   while block_height(font, shown.size, gap) > cell.height { _ = shown.pop() }
   if shown.size == lines.size { return (:whole, shown) }
 
-  marked = cuts(lines[shown.size - 1].rest).map(((start, _)) => start.trim_end_chars(" ") + mark)
-  longest =
-    marked.last_where(line => font.width_of(line) <= cell.width) else return (:not_shown, [])
-  shown[shown.size - 1] = longest
+  fitting = cuts(lines[shown.size - 1].rest).filter(((start, _)) => {
+    font.width_of(start.trim_end_chars(" ") + mark) <= cell.width
+  })
+
+  (longest, lost) = fitting.last() else return (:not_shown, [])
+  loses_a_digit = lost.trim_start_chars(digits) != lost
+  kept = if loses_a_digit { longest.trim_end_chars(digits) } else { longest[..] }
+  shown[shown.size - 1] = kept.trim_end_chars(" ") + mark
   (:shortened, shown)
 }
 
@@ -134,12 +140,22 @@ pub fn any_notice() -> Text {
   text
 }
 
+// Mostly numbers. The slash and the colon are next to the digits in ASCII, and ٣ isn't 0 to 9.
+pub fn any_numbers() -> Text {
+  pieces = [
+    "0", "9", "12", "345", "678", "a", " ", " ", "-", "-", "/", ":", "٣", "\n", "\r\n", "\r",
+  ]
+  var text = ""
+  for _ in 0..Sim.below(16) { text.add(sim.one_of(pieces)) }
+  text
+}
+
 // The built-in font, or one whose glyphs may have no width or height, or a space wider than a cell.
 pub fn any_font() -> Font {
   if Sim.below(4) == 0 { return classic_font() }
   height = sim.one_of([0, 1, 3, 9, 11])
   var glyphs = Map<Char, Bitmap>()
-  for character in "aWié日 -.\r\n".chars {
+  for character in "aWié日019 -.\r\n".chars {
     width = sim.one_of([0, 1, 2, 3, 4, 5, 7, if Sim.below(4) == 0 { 35 } else { 2 }])
     glyphs[character] = noise(width, height, Int(character)).bitmap()
   }

@@ -50,6 +50,10 @@ pub fn Font.draw_in_cell(
     without_spaces(@shown_lines(text, cell.width, plan, mark)) == without_blanks(utf8_chars(text))
   }
 
+  claim if result == :shortened and @plan(text, cell, gap, mark) is some(plan) {
+    @cuts_no_number(text, cell.width, plan, mark)
+  }
+
   plan = @plan(text, cell, gap, mark) else return :not_shown
   @draw_plan(edit target, text, cell, plan, across, down, gap, mark, op)
   proof @block_is_in_the_cell(text, cell, plan, across, down, gap, mark)

@@ -71,6 +71,18 @@ spec fn Font.shown_line(self, text: Str, width: Int, plan: Plan, mark: Str, numb
   span(text, start, end) + utf8_chars(mark)
 }
 
+// True if the last line is a piece of the text and then the mark, and that piece doesn't stop at a
+// digit which has another after it. This doesn't go by the rule for where a line ends.
+spec fn Font.cuts_no_number(self, text: Str, width: Int, plan: Plan, mark: Str) -> Bool {
+  start = @line_start(text, width, plan.line_count - 1)
+  last = @shown_lines(text, width, plan, mark).last() else return false
+  any end in start..=text.size {
+    text.is_boundary(end)
+      and last == span(text, start, end) + utf8_chars(mark)
+      and (end == start or not every at in end - 1..=end { text.get(at) is some('0'..='9') })
+  }
+}
+
 // Returns a dot of the first `count` lines, one below another, or none if it's in none of them.
 spec fn Font.block_dot(
   self,
