@@ -19,6 +19,7 @@ None.
 13. It changes no other font: not a copy, one that was scaled earlier, or a fresh built-in font.
 14. Once the built-in font has been given a few dozen ordinary letters, it draws as quickly as it did without them, and still allocates nothing.
 15. A program that imports the package and uses it as README.md shows can be released, with no claims or proofs of its own.
+16. Shortening never cuts between two digits, with any mark, even an empty one.
 
 ## Other rules
 - A rectangle whose width or height is zero or negative is empty. It isn't turned round.
@@ -38,7 +39,7 @@ In a cell:
 - Spaces and paragraph ends at the very end of the text are dropped. Any other blank paragraph is one blank line. Spaces at the start and end of a line are dropped, and those inside it are kept.
 - Each line is the longest that's no wider than the cell and ends at its paragraph's end, before a space, or after a hyphen (-). If there's none, it takes as many characters as fit.
 - The gap between lines is 0 or more dots, and 1 by default. A cell has room for as many lines as fit in its height whole, with gaps only between them.
-- If the text needs more lines than that, the last line shown ends in a mark, which is "..." by default and may be empty. That line starts where it would have, and takes as many characters of the rest of its paragraph as fit with the mark, even none. Spaces before the mark are dropped.
+- If the text needs more lines than that, the last line shown ends in a mark, which is "..." by default and may be empty. That line starts where it would have, and takes as many characters of the rest of its paragraph as fit with the mark, even none. If that would cut it between two digits (0 to 9), it loses all of that run of digits, even if only the mark is left. Spaces before the mark are then dropped.
 - A mark is measured and drawn just as it's given, with its own spaces. So " >" keeps its space, even on a line of its own.
 - Each line, with any mark, goes left, center or right, and the lines go top, middle or bottom as one block. The defaults are left and top. In centering, an odd spare dot goes on the right or below.
 - Each line is drawn as a line of text is, so the operation leaves the rest of the cell alone. A cell that's partly off the board keeps the layout of the whole cell.

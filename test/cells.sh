@@ -12,6 +12,7 @@ long() {
 }
 
 long "a" 999998 100000
+long "7" 999998 100000
 long "é" 999998 100000
 long " " 999998 2
 long "a-" 499999 100001  # The first line has 9 characters, the last has 1, and the others 10.

@@ -92,7 +92,7 @@ fn Font.draw_plan(
     top = above + number * @height + number * gap
     spec before = target
     if number == plan.line_count - 1 and plan.mark_width is some(mark_width) {
-      line = @longest_line(text, start, cell.width - mark_width, splits_words: true)
+      line = @longest_line(text, start, cell.width - mark_width, :outside_numbers)
       left = across.margin(cell.width - line.width - mark_width)
       @draw_inside(edit target, text[line.start..line.end], cell, left, top, op)
       @draw_inside(edit target, mark, cell, left + line.width, top, op)

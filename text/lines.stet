@@ -5,6 +5,9 @@ part of font
 // The bytes `start..end` of a text, which are `width` dots wide.
 data Line { start: Size, end: Size, width: Int }
 
+// Where a line may be cut from the rest of its paragraph. A shortened one is cut outside numbers.
+type Cut = between_words | outside_numbers | anywhere
+
 // Returns how many lines the text needs, or none if the width is too narrow to show it.
 pub fn Font.line_count(self, text: Str, width: Int) -> Size? {
   claim never allocates
@@ -68,14 +71,14 @@ fn Font.line_at(self, text: Str, start: Size, width: Int) -> Line {
   claim terminates
   claim @is_line(text, result, start, width), result.end == @line_end(text, start, width)
 
-  line = @longest_line(text, start, width, splits_words: false)
-  if line.end > start { line } else { @longest_line(text, start, width, splits_words: true) }
+  line = @longest_line(text, start, width, :between_words)
+  if line.end > start { line } else { @longest_line(text, start, width, :anywhere) }
 }
 
 // A line only splits a word if it can't end anywhere else.
 spec fn Font.line_end(self, text: Str, start: Int, width: Int) -> Int {
-  end = @last_end(text, start, width, false, text.size)
-  if end > start { end } else { @last_end(text, start, width, true, text.size) }
+  end = @last_end(text, start, width, :between_words, text.size)
+  if end > start { end } else { @last_end(text, start, width, :anywhere, text.size) }
 }
 
 spec fn Font.is_line(self, text: Str, line: Line, start: Int, width: Int) -> Bool {
@@ -85,15 +88,15 @@ spec fn Font.is_line(self, text: Str, line: Line, start: Int, width: Int) -> Boo
     and 0 <= line.width <= max(width, 0)
 }
 
-// Returns the longest line from this byte that fits, stays in its paragraph and doesn't end in a
-// space. Unless it may split a word, it has to end before a blank or after a hyphen. It looks no
-// further than the first character that doesn't fit, so a text takes time in line with its size.
-inline fn Font.longest_line(self, text: Str, start: Size, width: Int, splits_words: Bool) -> Line {
+// Returns the longest line from this byte that fits, stays in its paragraph, doesn't end in a space
+// and may be cut where it ends. It looks no further than the first character that doesn't fit, so a
+// text takes time in line with its size.
+inline fn Font.longest_line(self, text: Str, start: Size, width: Int, cut: Cut) -> Line {
   proved require text.is_boundary(start)
   claim never panics
   claim terminates
   claim @is_line(text, result, start, width)
-  claim result.end == @last_end(text, start, width, splits_words, text.size)
+  claim result.end == @last_end(text, start, width, cut, text.size)
 
   var line = Line { start, end: start, width: 0 }, at = start, used = 0
   while not ends_paragraph(text, at) {
@@ -101,17 +104,20 @@ inline fn Font.longest_line(self, text: Str, start: Size, width: Int, splits_wor
     invariant start <= line.end <= at, text.is_boundary(at), @is_line(text, line, start, width)
     invariant used == @span_width(text, start, at), 0 <= used <= max(width, 0)
     invariant every before in start..at { not paragraph_ends_at(text, before) }
-    invariant line.end == start or @may_end(text, start, line.end, width, splits_words)
-    invariant every end in line.end + 1..=at { not @may_end(text, start, end, width, splits_words) }
+    invariant line.end == start or @may_end(text, start, line.end, width, cut)
+    invariant every end in line.end + 1..=at { not @may_end(text, start, end, width, cut) }
 
     proof @span_takes_a_character(text, start, at)
     (number, next) = @alphabet.read(text, at)
     if @glyphs[number].width > width - used { break }
     used += @glyphs[number].width
-    if text[at] != ' ' and (splits_words or text[at] == '-' or is_blank(text, next)) {
-      line = Line { start, end: next, width: used }
+    may_cut = match cut {
+      :between_words => text[at] == '-' or is_blank(text, next)
+      :outside_numbers => not (text[at].is_digit() and next < text.size and text[next].is_digit())
+      :anywhere => true
     }
 
+    if text[at] != ' ' and may_cut { line = Line { start, end: next, width: used } }
     at = next
   }
 
@@ -119,37 +125,32 @@ inline fn Font.longest_line(self, text: Str, start: Size, width: Int, splits_wor
 }
 
 // Returns the last byte up to the limit at which a line may end, or its start if there's none.
-spec fn Font.last_end(
-  self,
-  text: Str,
-  start: Int,
-  width: Int,
-  splits_words: Bool,
-  limit: Int,
-) -> Int {
+spec fn Font.last_end(self, text: Str, start: Int, width: Int, cut: Cut, limit: Int) -> Int {
   decreases limit - start
-  claim result == start or result <= limit and @may_end(text, start, result, width, splits_words)
-  claim every end in result + 1..=limit { not @may_end(text, start, end, width, splits_words) }
+  claim result == start or result <= limit and @may_end(text, start, result, width, cut)
+  claim every end in result + 1..=limit { not @may_end(text, start, end, width, cut) }
 
   if limit <= start { return start }
-  if @may_end(text, start, limit, width, splits_words) { return limit }
-  @last_end(text, start, width, splits_words, limit - 1)
+  if @may_end(text, start, limit, width, cut) { return limit }
+  @last_end(text, start, width, cut, limit - 1)
 }
 
-spec fn Font.may_end(
-  self,
-  text: Str,
-  start: Int,
-  end: Int,
-  width: Int,
-  splits_words: Bool,
-) -> Bool {
+spec fn Font.may_end(self, text: Str, start: Int, end: Int, width: Int, cut: Cut) -> Bool {
   0 <= start < end
     and text.is_boundary(end)
     and @span_width(text, start, end) <= width
     and text[end - 1] != ' '
-    and (splits_words or text[end - 1] == '-' or has_blank_at(text, end))
+    and cut.is_allowed(text, end)
     and every at in start..end { not paragraph_ends_at(text, at) }
+}
+
+spec fn Cut.is_allowed(self, text: Str, end: Int) -> Bool {
+  (before, after) = (text.get(end - 1), text.get(end))
+  match self {
+    :between_words => before == '-' or has_blank_at(text, end)
+    :outside_numbers => before is not some('0'..='9') or after is not some('0'..='9')
+    :anywhere => true
+  }
 }
 
 // The characters in some of a text's bytes.

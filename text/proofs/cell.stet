@@ -67,7 +67,7 @@ spec fn Font.shown_line(self, text: Str, width: Int, plan: Plan, mark: Str, numb
     return span(text, start, @line_end(text, start, width))
   }
 
-  end = @last_end(text, start, width - @line_width(utf8_chars(mark)), true, text.size)
+  end = @last_end(text, start, width - @line_width(utf8_chars(mark)), :outside_numbers, text.size)
   span(text, start, end) + utf8_chars(mark)
 }
 
@@ -200,6 +200,12 @@ proof fn Font.shown_line_fits(
   claim @line_width(@shown_line(text, cell.width, plan, mark, number)) <= cell.width
 
   start = @line_start(text, cell.width, number)
-  end = @last_end(text, start, cell.width - @line_width(utf8_chars(mark)), true, text.size)
+  end = @last_end(
+    text,
+    start,
+    cell.width - @line_width(utf8_chars(mark)),
+    :outside_numbers,
+    text.size,
+  )
   @widths_add_up(span(text, start, end), utf8_chars(mark))
 }
