@@ -115,6 +115,18 @@ test "a word that's too long starts a line, and is split" {
   check("To Johannesburg", Rect(0, 0, 40, 29), :whole, lines)
 }
 
+test "a minus sign stays with its number" {
+  check("Oslo -5 C", Rect(0, 0, 32, 19), :whole, [("Oslo", 0, 0), ("-5 C", 0, 10)])
+  check("-1234", Rect(0, 0, 20, 19), :whole, [("-12", 0, 0), ("34", 0, 10)])
+}
+
+test "a line still ends after any other hyphen, before a space, or where it has to" {
+  check("Oslo - Bergen", Rect(0, 0, 40, 19), :whole, [("Oslo -", 0, 0), ("Bergen", 0, 10)])
+  check("09:40-10:15", Rect(0, 0, 40, 19), :whole, [("09:40-", 0, 0), ("10:15", 0, 10)])
+  check("Oslo (-5)", Rect(0, 0, 36, 19), :whole, [("Oslo (-", 0, 0), ("5)", 0, 10)])
+  check("-5", Rect(0, 0, 6, 19), :whole, [("-", 0, 0), ("5", 0, 10)])
+}
+
 test "nothing is drawn of a text that isn't shown" {
   check("Oslo", Rect(0, 0, 70, 8), :not_shown, [])
   check("Oslo", Rect(0, 0, 5, 90), :not_shown, [])

@@ -10,6 +10,13 @@ test "lines end before a space, after a hyphen, or else where they're full" {
   expect font.line_count("Frankfurt am Main", 90) == 2
 }
 
+test "a hyphen starts a word if it's first in its paragraph, but not just first in its line" {
+  font = classic_font()
+  expect font.line_count("-1234", 20) == 2
+  expect font.line_count(each("A\n-1234", "A\r\n-1234", "A\n -1234"), 20) == 3
+  expect font.line_count("123-1234", 20) == 4
+}
+
 test "a blank paragraph is a line, unless it's at the very end" {
   font = classic_font()
   expect font.line_count("  Gate  B12 \r\n\nClosed\n", 70) == 3
