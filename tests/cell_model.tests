@@ -35,12 +35,14 @@ pub fn plain_lines(font: Font, text: Str, width: Int) -> List<PlainLine>? {
   if is_too_narrow(font, text, width) { return none }
   var lines = List<PlainLine>()
   for paragraph in paragraphs(text) {
-    var rest: Text = paragraph.trim_chars(" ")
+    trimmed = paragraph.trim_chars(" ")
+    var rest: Text = trimmed
     if rest.is_empty() { lines.push(PlainLine { text: "", rest: "" }) }
     while not rest.is_empty() {
       fitting = cuts(rest).filter(((line, _)) => font.width_of(line) <= width)
       at_breaks = fitting.filter(((line, after)) => {
-        after.is_empty() or after.starts_with(" ") or line.ends_with("-")
+        word_so_far = " {trimmed[..trimmed.size - after.size]}".cut_last(' ').1
+        after.is_empty() or after.starts_with(" ") or line.ends_with("-") and word_so_far != "-"
       })
 
       (line, after) = copy (at_breaks.last() else fitting[fitting.size - 1])

@@ -1,6 +1,6 @@
 import flipdot { Bitmap, Font, classic_font }
 import sim
-import ./cell_model { any_font, any_notice, plain_lines }
+import ./cell_model { any_font, any_notice, any_numbers, plain_lines }
 
 test "lines end before a space, after a hyphen, or else where they're full" {
   font = classic_font()
@@ -54,7 +54,9 @@ test "a text may be wider than the largest whole number" {
 test "the number of lines matches the plain version" (seed: u8) {
   font = any_font()
   for _ in 0..5 {
-    (text, width) = (any_notice(), Sim.below(30 + seed % 30) - 1)
-    expect font.line_count(text, width) == plain_lines(font, text, width)?.size
+    for text in [any_notice(), any_numbers()] {
+      width = Sim.below(30 + seed % 30) - 1
+      expect font.line_count(text, width) == plain_lines(font, text, width)?.size
+    }
   }
 }
