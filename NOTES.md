@@ -37,7 +37,7 @@ None.
 In a cell:
 - A newline, or a carriage return and a newline, ends a paragraph. A carriage return alone is a character. Only the ordinary space is a space. Spaces, hyphens and paragraph ends break lines whatever their glyphs.
 - Spaces and paragraph ends at the very end of the text are dropped. Any other blank paragraph is one blank line. Spaces at the start and end of a line are dropped, and those inside it are kept.
-- Each line is the longest that's no wider than the cell and ends at its paragraph's end, before a space, or after a hyphen (-). If there's none, it takes as many characters as fit.
+- Each line is the longest that's no wider than the cell and ends at its paragraph's end, before a space, or after a hyphen (-) that doesn't start a word. A hyphen starts a word if it's first in its paragraph, or comes straight after a space. If there's no such line, it takes as many characters as fit, even among digits.
 - The gap between lines is 0 or more dots, and 1 by default. A cell has room for as many lines as fit in its height whole, with gaps only between them.
 - If the text needs more lines than that, the last line shown ends in a mark, which is "..." by default and may be empty. That line starts where it would have, and takes as many characters of the rest of its paragraph as fit with the mark, even none. If that would cut it between two digits (0 to 9), it loses all of that run of digits, even if only the mark is left. Spaces before the mark are then dropped.
 - A mark is measured and drawn just as it's given, with its own spaces. So " >" keeps its space, even on a line of its own.

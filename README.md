@@ -71,7 +71,7 @@ These may follow the cell, in this order or by name, as in `gap: 0`:
 
 The answer is `:whole`, `:shortened` or `:not_shown`. To choose a shorter name or a smaller font first, `font.fit_in_cell(text, cell)` gives the same answer without drawing, and may be given a `gap` and a `mark`. NOTES.md has the exact rules.
 
-A shortened line is never cut between two digits, so "Gate B12 closed" becomes "Gate B..." and not "Gate B1...". That only keeps a run of 0 to 9 together, so "10:45" may still become "10:...". A word that's too wide for the cell is still split between lines, even among digits.
+A shortened line is never cut between two digits, so "Gate B12 closed" becomes "Gate B..." and not "Gate B1...". That only keeps a run of 0 to 9 together, so "10:45" may still become "10:...". A hyphen that starts a word is no place to break after, so "-5" keeps its minus sign. That's only one that's first in its paragraph or follows a space, so "(-5)" may still break after its hyphen. A word that's too wide for the cell is still split wherever it has to be, even among digits.
 
 ## One more glyph
 A character that a font lacks is drawn as a box. `set_glyph` gives it a glyph, or replaces the one that it has, in the built-in font, your own or a scaled one. It allocates, so do it while you set the board up.
@@ -180,6 +180,7 @@ Proved, for every bitmap, font, text, operation, position and rectangle, and whi
 - A line of text is its characters' glyphs, edge to edge, combined into just the dots that are in its window. `width_of` and `render` give that same line's width and dots.
 - A cell's text is broken into lines, shortened and placed by the rules in NOTES.md, and the picture is just those lines, each drawn in full. No dot outside the cell changes, so it never cuts through a character.
 - A shortened line never stops between two digits, whatever the mark.
+- A minus sign that starts a word is only put on another line than its first digit if the cell is too narrow for the two.
 - If a cell's answer is whole, its lines have every character that isn't a space or a paragraph end, once each and in order.
 - A cell's answer is the one that the rules give, with or without drawing, and nothing is drawn if it's "not shown". `line_count` counts the lines that the whole text needs, and gives none exactly when the width is too narrow.
 - A font has the glyphs that it was given, and its `missing` glyph for every other character. It's refused exactly when their heights differ.

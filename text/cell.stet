@@ -54,8 +54,6 @@ pub fn Font.draw_in_cell(
     @cuts_no_number(text, cell.width, plan, mark)
   }
 
-  claim every number: Size { @keeps_a_minus_sign(text, cell.width, number) }
-
   plan = @plan(text, cell, gap, mark) else return :not_shown
   @draw_plan(edit target, text, cell, plan, across, down, gap, mark, op)
   proof @block_is_in_the_cell(text, cell, plan, across, down, gap, mark)

@@ -9,7 +9,7 @@ import ./alphabet { Alphabet, ascii_size, missing_number }
 import ./label { Labels, too_wide }
 import ./paragraphs {
   after_spaces, before_blanks, ends_paragraph, has_blank_at, is_blank, next_start,
-  paragraph_ends_at, skip_spaces, start_after, trimmed_size,
+  paragraph_ends_at, skip_spaces, start_after, starts_word, trimmed_size, word_starts_at,
 }
 import ./stencil { Stencil, band_dot, draw_band, suits_stencils }
 

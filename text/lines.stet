@@ -70,9 +70,22 @@ fn Font.line_at(self, text: Str, start: Size, width: Int) -> Line {
   claim never panics
   claim terminates
   claim @is_line(text, result, start, width), result.end == @line_end(text, start, width)
+  claim if text.get(start) != ' ' { @keeps_a_minus_sign(text, start, result.end, width) } by {
+    @only_a_narrow_cell_parts_a_sign(text, start, width)
+  }
 
   line = @longest_line(text, start, width, :between_words)
   if line.end > start { line } else { @longest_line(text, start, width, :anywhere) }
+}
+
+// If the line ends between the sign and the first digit of a negative number that starts a word,
+// this is only true if no line could hold them both. It doesn't go by the rule for hyphens.
+spec fn Font.keeps_a_minus_sign(self, text: Str, start: Int, end: Int, width: Int) -> Bool {
+  is_parted = end > start
+    and text.get(end - 2) is none | some(' ' | '\n')
+    and text.get(end - 1) == '-'
+    and text.get(end) is some('0'..='9')
+  not is_parted or @span_width(text, end - 1, end + 1) > width
 }
 
 // A line only splits a word if it can't end anywhere else.
@@ -112,7 +125,7 @@ inline fn Font.longest_line(self, text: Str, start: Size, width: Int, cut: Cut) 
     if @glyphs[number].width > width - used { break }
     used += @glyphs[number].width
     may_cut = match cut {
-      :between_words => text[at] == '-' or is_blank(text, next)
+      :between_words => text[at] == '-' and not starts_word(text, at) or is_blank(text, next)
       :outside_numbers => not (text[at].is_digit() and next < text.size and text[next].is_digit())
       :anywhere => true
     }
@@ -147,7 +160,7 @@ spec fn Font.may_end(self, text: Str, start: Int, end: Int, width: Int, cut: Cut
 spec fn Cut.is_allowed(self, text: Str, end: Int) -> Bool {
   (before, after) = (text.get(end - 1), text.get(end))
   match self {
-    :between_words => before == '-' or has_blank_at(text, end)
+    :between_words => before == '-' and not word_starts_at(text, end - 1) or has_blank_at(text, end)
     :outside_numbers => before is not some('0'..='9') or after is not some('0'..='9')
     :anywhere => true
   }

@@ -25,6 +25,18 @@ pub spec fn has_blank_at(text: [u8], at: Int) -> Bool {
   paragraph_ends_at(text, at) or text.get(at) == ' '
 }
 
+pub inline fn starts_word(text: [u8], at: Size) -> Bool {
+  require at < text.size
+  claim result == word_starts_at(text, at)
+
+  at == 0 or text[at - 1] == ' ' or text[at - 1] == '\n'
+}
+
+// True at the first byte of a paragraph, and straight after a space.
+pub spec fn word_starts_at(text: [u8], at: Int) -> Bool {
+  at == 0 or text.get(at - 1) is some(' ' | '\n')
+}
+
 // Returns where the text ends, without the spaces and paragraph ends that it finishes with.
 pub fn trimmed_size(text: [u8]) -> Size {
   claim result == before_blanks(text, text.size)

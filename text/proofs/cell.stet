@@ -83,18 +83,6 @@ spec fn Font.cuts_no_number(self, text: Str, width: Int, plan: Plan, mark: Str) 
   }
 }
 
-// If the line ends between the sign and the first digit of a negative number that starts a word,
-// this is only true if no line could hold them both. It doesn't go by the rule for hyphens.
-spec fn Font.keeps_a_minus_sign(self, text: Str, width: Int, number: Int) -> Bool {
-  start = @line_start(text, width, number)
-  sign = @line_end(text, start, width) - 1
-  is_parted = sign >= start
-    and text.get(sign - 1) is none | some(' ' | '\n')
-    and text[sign] == '-'
-    and text.get(sign + 1) is some('0'..='9')
-  not is_parted or @span_width(text, sign, sign + 2) > width
-}
-
 // Returns a dot of the first `count` lines, one below another, or none if it's in none of them.
 spec fn Font.block_dot(
   self,

@@ -63,3 +63,27 @@ proof fn Font.only_a_wide_character_stops_a_line(self, text: Str, start: Int, wi
     if text.is_boundary(at) { @span_takes_a_character(text, start, at) }
   }
 }
+
+proof fn Font.only_a_narrow_cell_parts_a_sign(self, text: Str, start: Int, width: Int) {
+  require text.is_boundary(start), text.get(start) != ' '
+  claim @keeps_a_minus_sign(text, start, @line_end(text, start, width), width)
+
+  sign = @line_end(text, start, width) - 1
+  if sign >= start
+      and word_starts_at(text, sign)
+      and text[sign] == '-'
+      and text.get(sign + 1) is some('0'..='9') {
+    // The word was split, so it's first in its line, or the line could have ended before it.
+    prove @last_end(text, start, width, :between_words, text.size) == start
+    if sign > start {
+      end = before_blanks(text, sign)
+      prove start < end < sign
+      @spans_add_up(text, start, end, sign + 1)
+      prove @may_end(text, start, end, width, :between_words)
+    }
+
+    prove sign == start
+    character_at(text, sign + 1)
+    prove not @may_end(text, start, sign + 2, width, :anywhere)
+  }
+}
