@@ -81,6 +81,16 @@ test "spaces, hyphens and paragraph ends break lines whatever their glyphs" {
   }
 }
 
+test "a wide glyph is drawn edge to edge with its neighbors" {
+  var font = classic_font(), expected = Bitmap(45, 9)
+  logo = noise(33, 9, 1).bitmap()
+  font.set_glyph('✈', logo)
+  expected.draw(font.glyph('A'), 0, 0)
+  expected.draw(logo, 6, 0)
+  expected.draw(font.glyph('B'), 39, 0)
+  expect font.render("A✈B") == expected
+}
+
 test "only a font that's scaled later has the glyph" {
   var font = classic_font()
   (copied, earlier) = (copy font, font.scaled(2))

@@ -4,6 +4,7 @@ import ./board { Board }
 import ./cells
 import ./glyphs
 import ./load
+import ./logo
 import ./self_check
 
 // A simulated flip-dot departure board.
@@ -18,6 +19,7 @@ type Command =
   | cells(frames: Size)  // time that many frames of 128 cities, each laid out in a cell
   | long(piece: Text, count: Size)  // lay out a text that repeats a piece that many times
   | glyphs(first: u32, last: u32)  // give a glyph to each character with a code from first to last
+  | logo(frames: Size)  // time that many frames of text, with and without an unused wide glyph
   | check(rounds: Size)  // compare random drawing with working one dot at a time
 
 Demo is cli.Cli { command as "COMMAND" }
@@ -33,6 +35,7 @@ fn main() -> u8 {
     :cells(frames) => time_cells(frames)
     :long(piece, count) => Console.print(cells.lay_out_long_text(piece, count))
     :glyphs(first, last) => Console.print(glyphs.give_glyphs(first, last))
+    :logo(frames) => logo.time_unused_logo(frames)
     :check(rounds) => return check(rounds)
   }
 

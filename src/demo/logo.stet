@@ -1,0 +1,37 @@
+// Times text in a font that has a wide logo, which the text doesn't use.
+
+import flipdot { Bitmap, Font, classic_font }
+
+const flight = "GU148 09:05 São Paulo C14 Go to gate"
+
+fn with_logo(take font: Font, width: Size) -> Font {
+  var logo = Bitmap(width, font.height)
+  logo.fill(logo.bounds(), :set)
+  font.set_glyph('✈', logo) catch e { panic("the logo is as high as the font: {e}") }
+  font
+}
+
+// Draws 128 times in each frame, with each font in turn. Prints the second font's time as a
+// percentage of the first's, going by their best frames, which suits a busy machine.
+fn compare(name: Str, fonts: [Font; 2], frames: Size, draw: fn(Font, edit Bitmap, Int, Int)) {
+  var boards = [Bitmap(960, 346), Bitmap(960, 346)], best: [Duration; 2] = [1h, 1h]
+  for _ in 0..frames {
+    for i, font in fonts {
+      start = Clock.monotonic()
+      for place in 0..128 {
+        draw(font, edit boards[i], place / 32 * 240, place % 32 * 10)
+      }
+
+      best[i] = min(best[i], Clock.monotonic() - start)
+    }
+  }
+
+  percentage = 100 * best[1].float_seconds() / best[0].float_seconds()
+  pictures = if boards[0] == boards[1] { "same" } else { "different" }
+  Console.print("{percentage.to_fixed(0)} {pictures} {name}")
+}
+
+pub fn time_unused_logo(frames: Size) {
+  fonts = [classic_font(), with_logo(classic_font(), 33)]
+  compare("flights", fonts, frames, (font, edit board, x, y) => font.draw(edit board, flight, x, y))
+}
