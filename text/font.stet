@@ -11,7 +11,7 @@ import ./paragraphs {
   after_spaces, before_blanks, ends_paragraph, has_blank_at, is_blank, next_start,
   paragraph_ends_at, skip_spaces, start_after, starts_word, trimmed_size, word_starts_at,
 }
-import ./stencil { Stencil, band_dot, draw_band, suits_stencils }
+import ./stencil { Stencil, band_dot, draw_band, max_stencil_height, suits_stencils }
 
 // Glyphs are drawn edge to edge, so each includes the gap that follows it. A line of text is then a
 // solid rectangle, and an operation such as :negative leaves no stripes in it.
@@ -38,6 +38,7 @@ pub type Font {
   claim if @labels is some(labels) { @bands.size == 1 and labels.agree_with(@bands[0], @alphabet) }
   // However the font came by its glyphs, it has the stencils and the labels that they allow.
   claim @bands.is_empty() == (@height == 0 or any glyph in @glyphs { not suits_stencils(glyph) })
+  claim if 0 < @height <= max_stencil_height { not @bands.is_empty() }
   claim (@labels is none) == (@bands.size != 1)
 
 // `glyph`, for claims.

@@ -8,7 +8,7 @@ import ../raster/strip { Shift, bits_below, word_size }
 import ./alphabet { Alphabet, ascii_size, first_character }
 
 const max_stencil_width = 32
-const max_stencil_height = 5 * band_height
+pub const max_stencil_height = 5 * band_height
 
 // A larger glyph has so many dots that a blit of its own costs little more, and needs no memory.
 pub fn suits_stencils(glyph: Bitmap) -> Bool {

@@ -1,8 +1,9 @@
 // Times text in a font that has a wide logo, which the text doesn't use.
 
-import flipdot { Bitmap, Font, classic_font }
+import flipdot { Bitmap, Font, Rect, classic_font }
 
 const flight = "GU148 09:05 São Paulo C14 Go to gate"
+const notice = "Mind the gap. ".repeat(100)
 
 fn with_logo(take font: Font, width: Size) -> Font {
   var logo = Bitmap(width, font.height)
@@ -31,7 +32,25 @@ fn compare(name: Str, fonts: [Font; 2], frames: Size, draw: fn(Font, edit Bitmap
   Console.print("{percentage.to_fixed(0)} {pictures} {name}")
 }
 
+// Flights get all of the frames, and each other kind of text gets a tenth.
 pub fn time_unused_logo(frames: Size) {
   fonts = [classic_font(), with_logo(classic_font(), 33)]
   compare("flights", fonts, frames, (font, edit board, x, y) => font.draw(edit board, flight, x, y))
+
+  few = frames.ceil_div(10)
+  for text in ["B12", "Jyväskylä", "Łódź 日本 😀"] {
+    compare(text, fonts, few, (font, edit board, x, y) => font.draw(edit board, text, x, y))
+  }
+
+  compare("a long notice", fonts, few, (font, edit board, x, y) => {
+    font.draw_clipped(edit board, notice, Rect(x, y, 200, 9), x - 20, y, :negative)
+  })
+
+  compare("cells", fonts, few, (font, edit board, x, y) => {
+    _ = font.draw_in_cell(edit board, flight, Rect(x, y, 70, 19))
+  })
+
+  // The logo only becomes wide when it's scaled.
+  large = [classic_font().scaled(5), with_logo(classic_font(), 7).scaled(5)]
+  compare("scaled", large, few, (font, edit board, x, y) => font.draw(edit board, "Oslo", x, y))
 }
