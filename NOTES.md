@@ -20,6 +20,7 @@ None.
 14. Once the built-in font has been given a few dozen ordinary letters, it draws as quickly as it did without them, and still allocates nothing.
 15. A program that imports the package and uses it as README.md shows can be released, with no claims or proofs of its own.
 16. Shortening never cuts between two digits, with any mark, even an empty one.
+17. Text with no glyph over 32 dots wide takes at most twice as long to draw in a font that has one as it would without.
 
 ## Other rules
 - A rectangle whose width or height is zero or negative is empty. It isn't turned round.

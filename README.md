@@ -113,7 +113,7 @@ That prints:
 
 The bitmap includes the gap after the character. It has to be as high as the font, or the call fails with `WrongHeight` and changes nothing. The font keeps its own copy of the bitmap. Fonts that were copied or scaled from it earlier don't change, so give the glyphs first, and then scale.
 
-While a font has a glyph that's over 32 dots wide, all its text is drawn more slowly (see Speed). So draw a wide logo as a bitmap.
+A glyph that's over 32 dots wide only slows the lines that have it. From that glyph on, they may be drawn a character at a time, which takes about ten times as long (see Speed).
 
 ## The calls
 x grows to the right and y downward. A position or a rectangle may be anywhere, and whatever lies off a bitmap is left out.
@@ -159,6 +159,7 @@ src/demo is a departure board with made-up flights, airline icons, blinking gate
     tmp/demo bench 50000              # times the large board
     tmp/demo load 50000               # times a busier one, which uses every kind of drawing but cells
     tmp/demo cells 50000              # times one of 128 cities in cells
+    tmp/demo logo 50000               # times text in a font with an unused wide logo, as a percentage of without
 
 ## Speed
 The boards of `bench` and `load` have 332,160 dots and list 120 or more flights, and every letter is drawn again in every frame. 50,000 frames of either take about 0.7 seconds on one core of an Intel Xeon with AVX-512, or 0.9 with just AVX2. The busier one runs in about 630 KB of memory. One blit of a whole board takes about a microsecond. Laying out 128 cities in cells in each of 50,000 frames takes about half a second, and a text of a million letters takes a few milliseconds. Giving the built-in font an ordinary letter takes about 2 microseconds, however many it has been given. bench/calls.stet times single calls.
@@ -167,8 +168,8 @@ Words are stored in upright strips, 64 dots wide, and not in rows. The shift and
 
 | What | When | Where |
 |-|-|-|
-| A line of text is gathered in registers, and each word is written once | The font's glyphs are at most 32 by 45 dots | text/stencil.stet |
-| A label isn't even decoded | It's painted, is at most 14 bytes of ASCII or À to ÿ and 62 dots wide, and starts on the target with room for 9 rows. Its font's glyphs are at most 32 by 9 dots | text/label.stet |
+| A line of text is gathered in registers, and each word is written once | The font is at most 45 dots high. It stops at a glyph that's over 32 wide | text/stencil.stet |
+| A label isn't even decoded | It's painted, is at most 14 bytes of ASCII or À to ÿ and 62 dots wide, and starts on the target with room for 9 rows. Its own glyphs are at most 32 by 9 dots | text/label.stet |
 | An icon isn't clipped | It's drawn by `:replace` or `:paint`, is at most 64 by 16 dots, and lies wholly on the target | raster/icon.stet |
 | A pattern is tiled a word at a time | It's at most 64 dots wide | raster/tile.stet |
 | A frame is cleared, copied or combined as one run of words | It starts at the left edge, and takes up the whole height | raster/blit.stet |
@@ -185,7 +186,7 @@ Proved, for every bitmap, font, text, operation, position and rectangle, and whi
 - A cell's answer is the one that the rules give, with or without drawing, and nothing is drawn if it's "not shown". `line_count` counts the lines that the whole text needs, and gives none exactly when the width is too narrow.
 - A font has the glyphs that it was given, and its `missing` glyph for every other character. It's refused exactly when their heights differ.
 - `set_glyph` makes the bitmap that character's glyph, for all the drawing, measuring and scaling that's listed here, and changes no other character's. It's refused exactly when the height is wrong, and then changes nothing.
-- A font that was given glyphs later is as ready for the quicker ways as one that was made with them. That drawing takes those ways is only tested.
+- A font's height alone decides which quicker ways it's ready for, however it came by its glyphs and however wide some of them are. That drawing takes those ways is only tested.
 - The bits past a bitmap's right edge are always 0. `get` and `word` read the dots that were drawn, `count_lit` counts those that are lit, and two bitmaps of one size with the same dots are equal.
 - A new bitmap is dark. `parse` accepts a picture exactly when its lines are of one length and have only `#` and `.`, and gives its dots. Scaling a bitmap or a font makes each dot a square.
 - When a picture, a font or a glyph is refused, the place or the character that's named really is wrong.
@@ -205,6 +206,7 @@ Only tested:
 - The defaults, such as `:paint` for text, a dark space behind a scroll, and a cell's gap and mark.
 - That a long text takes time in line with its length.
 - The speed, by a generous time limit, and that a bitmap with no dots costs no time to draw or scale.
+- That text takes at most twice as long in a font with a wide glyph that it doesn't use. It measures about the same.
 - That ordinary icons, labels and fonts take their quicker ways. Nothing but the benchmarks would show that narrow tiles or whole frames had lost theirs.
 - That giving a glyph is quick, even to every character in Unicode. That it changes no other font, and that the bitmap can be changed afterwards, are tested too, and follow from Stet's rule that each variable has its own value.
 - What `picture` writes, and that `parse` reads it back.

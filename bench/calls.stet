@@ -144,10 +144,23 @@ fn time_given_glyphs() {
   })
 }
 
+// Only the texts that have the logo should be slower than those in `time_text`.
+fn time_wide_glyph() {
+  var font = classic_font()
+  font.set_glyph('✈', speckled(33, 9)) catch e { panic("the logo is 9 dots high: {e}") }
+  for text in ["Boarding", "✈", "A✈B", "✈ Boarding", "Boarding ✈"] {
+    time("logo: {text}", 2000, (edit b, i) => font.draw(edit b, text, x_of(i), y_of(i)))
+  }
+
+  large = font.scaled(5)
+  time("logo: ✈, 5 times the size", 500, (edit b, i) => large.draw(edit b, "✈", x_of(i), y_of(i)))
+}
+
 fn main() {
   time_blits()
   time_tiles()
   time_text()
   time_cells()
   time_given_glyphs()
+  time_wide_glyph()
 }

@@ -95,6 +95,16 @@ test "a line may start at any shift, and be cut at any dot" {
   }
 }
 
+test "a glyph that's too wide for a stencil may start at any shift, and be cut at any dot" {
+  var plain = plain_font(7, each(2, 10))
+  plain.glyphs['✈'] = noise(33, plain.missing.height, 5)
+  (font, dots, text) = (plain.font(), noise(140, 10, 1), each("✈", "AI✈é", "W✈✈A✈"))
+  for x in 0..66 {
+    check_text(plain, font, dots, text, Rect(x, 0, x, 10), 40, 0, :xor)
+    check_text(plain, font, dots, text, Rect(0, 9 - x % 10, 70, 10), x, 0, :negative)
+  }
+}
+
 // Painting a short text in a low font has code of its own.
 test "a label matches the plain version" (size: (Width, Height), seed: u8) {
   plain = plain_font(Sim.below(14), Sim.below(11))
@@ -168,7 +178,8 @@ test "each character has its own glyph and width" {
   }
 }
 
-// A glyph may be too wide for a stencil, so a font can lose its quicker ways and get them back.
+// A glyph may be too wide for a stencil, so a character can lose its quicker ways and get them
+// back.
 test "a font that's given glyphs matches the plain version after each one" (op: Op, seed: u8) {
   var plain = plain_font(sim.one_of([0, 7, 32, 33]), sim.one_of([0, 1, 9, 9, 10, 19, 46]))
   var font = plain.font()

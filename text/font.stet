@@ -11,7 +11,7 @@ import ./paragraphs {
   after_spaces, before_blanks, ends_paragraph, has_blank_at, is_blank, next_start,
   paragraph_ends_at, skip_spaces, start_after, starts_word, trimmed_size, word_starts_at,
 }
-import ./stencil { Stencil, band_dot, draw_band, max_stencil_height, suits_stencils }
+import ./stencil { Stencil, band_dot, draw_band, first_stop, max_stencil_height, max_stencil_width }
 
 // Glyphs are drawn edge to edge, so each includes the gap that follows it. A line of text is then a
 // solid rectangle, and an operation such as :negative leaves no stripes in it.
@@ -19,9 +19,10 @@ pub type Font {
   pub readonly height: Size,
   alphabet: Alphabet,
   glyphs: List<Bitmap>,  // Indexed by the alphabet's numbers, as each band is.
-  // From the top down. It's empty if a glyph is too large for stencils.
+  // From the top down. It's empty if the font is too high for stencils.
   bands: List<List<Stencil>>,
-  labels: Labels?,  // Only a font of one band has them.
+  labels: Labels?,       // Only a font of one band has them.
+  had_wide_glyph: Bool,  // If not, drawing needn't check whether a text starts with one.
   // A font that's in a constant has to meet the claims below. Given only data, the prover goes over
   // it dot by dot, and gives up. This field is never worked out, so it goes by the code that made
   // the font instead. It takes no memory.
@@ -36,9 +37,9 @@ pub type Font {
     every number, stencil in stencils { stencil.shows(@glyphs[number], band * band_height) }
   }
   claim if @labels is some(labels) { @bands.size == 1 and labels.agree_with(@bands[0], @alphabet) }
-  // However the font came by its glyphs, it has the stencils and the labels that they allow.
-  claim @bands.is_empty() == (@height == 0 or any glyph in @glyphs { not suits_stencils(glyph) })
-  claim if 0 < @height <= max_stencil_height { not @bands.is_empty() }
+  // However the font came by its glyphs, and however wide they are, it has the stencils and the
+  // labels that its height allows.
+  claim @bands.is_empty() == not 0 < @height <= max_stencil_height
   claim (@labels is none) == (@bands.size != 1)
 
 // `glyph`, for claims.
@@ -98,11 +99,12 @@ fn font_of(take alphabet: Alphabet, take glyphs: List<Bitmap>) -> Font {
   height = glyphs[missing_number].height
   bands = bands_of(glyphs, height)
   labels = labels_of(bands, alphabet)
-  Font { height, alphabet, glyphs, bands, labels, made_by_code: proof_only(true) }
+  had_wide_glyph = glyphs.any(glyph => glyph.width > max_stencil_width)
+  Font { height, alphabet, glyphs, bands, labels, had_wide_glyph, made_by_code: proof_only(true) }
 }
 
 fn bands_of(glyphs: [Bitmap], height: Size) -> List<List<Stencil>> {
-  band_count = if glyphs.all(suits_stencils) { height.ceil_div(band_height) } else { 0 }
+  band_count = if height <= max_stencil_height { height.ceil_div(band_height) } else { 0 }
   List.filled_by(band_count, band => glyphs.map(glyph => Stencil(glyph, band * band_height)))
 }
 
@@ -127,18 +129,9 @@ pub fn Font.set_glyph(edit self, character: Char, take glyph: Bitmap) fails Wron
   if glyph.height != @height { fail WrongHeight { character } }
   number = @own_number(character)
   proof @alphabet.number_is_not_shared(Int(character))
-  if not suits_stencils(glyph) {
-    @glyphs[number] = glyph
-    @bands.clear()
-  } else if suits_stencils(@glyphs[number]) {
-    for band in 0..@bands.size { @bands[band][number] = Stencil(glyph, band * band_height) }
-    @glyphs[number] = glyph
-  } else {
-    // The old glyph may have been all that kept the font from having stencils.
-    @glyphs[number] = glyph
-    @bands = bands_of(@glyphs, @height)
-  }
-
+  for band in 0..@bands.size { @bands[band][number] = Stencil(glyph, band * band_height) }
+  if glyph.width > max_stencil_width { @had_wide_glyph = true }
+  @glyphs[number] = glyph
   @labels = labels_of(@bands, @alphabet)
 }
 
@@ -295,29 +288,16 @@ simd fn Font.draw_line(self, edit target: Bitmap, text: Str, window: Rect, x: In
 
   // Glyphs are blitted singly until they're past the window's left edge, or if they have no
   // stencils.
-  var pen = x, at: Size = 0
-  while at < text.size and pen < right and (pen < shown.x or @bands.is_empty()) {
-    invariant x <= pen and at <= text.size and is_utf8(text.bytes[at..])
-    invariant is_drawn(old target, target, shown, op, (column, row) => {
-      if column < pen { @line_dot(codes, column - x, row - y) } else { none }
-    })
-
-    invariant every column: Int, row: Int {
-      column < pen
-        or @line_dot(codes, column - x, row - y)
-          == @line_dot(utf8_chars(text.bytes[at..]), column - pen, row - y)
-    }
-
-    (number, next) = @alphabet.read(text, at)
-    glyph = @glyphs[number]
-    if pen + glyph.width > shown.x { target.draw_clipped(glyph, shown, pen, y, op) }
-    (pen, at) = (pen + glyph.width, next)
-  }
-
+  until = if @bands.is_empty() { right } else { shown.x }
+  (pen, at) = @draw_singly(edit target, text, shown, x, y, op, until)
   if at >= text.size or pen >= right { return }
+  spec rest = utf8_chars(text.bytes[at..])
+  spec reach = first_stop(@bands[0], @alphabet, rest, pen, right)
+  var stop: Size = right
   for band, stencils in @bands {
+    invariant stop == reach or y + band * band_height <= shown.y
     invariant is_drawn(old target, target, shown, op, (column, row) => {
-      if column < pen or row < y + band * band_height {
+      if column < pen or column < reach and row < y + band * band_height {
         @line_dot(codes, column - x, row - y)
       } else {
         none
@@ -329,9 +309,64 @@ simd fn Font.draw_line(self, edit target: Bitmap, text: Str, window: Rect, x: In
     end = min(top + band_height, shown.y + shown.height)
     if first >= end { continue }
     rows = Span { from: first - top, to: first, length: end - first }
-    proof @band_is_part_of_line(band, utf8_chars(text.bytes[at..]), pen, y, rows)
-    draw_band(edit target, stencils, @alphabet, text.bytes[at..], pen, right, rows, op)
+    proof @bands_stop_together(band, rest, pen, right)
+    proof @band_is_part_of_line(band, rest, pen, y, right, rows)
+    stop = draw_band(edit target, stencils, @alphabet, text.bytes[at..], pen, right, rows, op)
   }
+
+  // They're blitted singly again from the first that's too wide for a stencil.
+  if stop < right {
+    remainder = Rect(stop, shown.y, right - stop, shown.height)
+    _ = @draw_singly(edit target, text, remainder, x, y, op, right)
+  }
+}
+
+// Blits each glyph that starts left of `until`, and any wide ones that come next. Returns where the
+// rest starts, on the target and in the text.
+inline fn Font.draw_singly(
+  self,
+  edit target: Bitmap,
+  text: Str,
+  window: Rect,
+  x: Int,
+  y: Int,
+  op: Op,
+  until: Size,
+) -> (Int, Size) {
+  spec codes = utf8_chars(text)
+  claim x <= result.0, result.1 == text.size or result.1 < text.size and result.0 >= until
+  claim is_utf8(text.bytes[result.1..])
+  claim is_drawn(old target, target, window, op, (column, row) => {
+    if column < result.0 { @line_dot(codes, column - x, row - y) } else { none }
+  })
+
+  claim every column: Int, row: Int {
+    column < result.0
+      or @line_dot(codes, column - x, row - y)
+        == @line_dot(utf8_chars(text.bytes[result.1..]), column - result.0, row - y)
+  }
+
+  var pen = x, at: Size = 0
+  while at < text.size and (pen < until or @had_wide_glyph and pen < window.x + window.width) {
+    invariant x <= pen and at <= text.size and is_utf8(text.bytes[at..])
+    invariant is_drawn(old target, target, window, op, (column, row) => {
+      if column < pen { @line_dot(codes, column - x, row - y) } else { none }
+    })
+
+    invariant every column: Int, row: Int {
+      column < pen
+        or @line_dot(codes, column - x, row - y)
+          == @line_dot(utf8_chars(text.bytes[at..]), column - pen, row - y)
+    }
+
+    (number, next) = @alphabet.read(text, at)
+    glyph = @glyphs[number]
+    if pen >= until and glyph.width <= max_stencil_width { break }
+    if pen + glyph.width > window.x { target.draw_clipped(glyph, window, pen, y, op) }
+    (pen, at) = (pen + glyph.width, next)
+  }
+
+  (pen, at)
 }
 
 // Returns the text as a bitmap of its own. Text that's drawn often, such as a notice, is quicker to

@@ -91,11 +91,11 @@ test "the built-in font keeps its quicker ways when it's given ordinary letters"
   expect font.paint_label(edit board, each("B10", "Jyväskylä", "København"), 0, 0)
 }
 
-test "a font has its quicker ways again once its last wide glyph is replaced" {
+test "a wide glyph only keeps its own text from being a label, until it's replaced" {
   var font = classic.font(), board = Bitmap(100, 9)
   for character in "AŁ".chars { font.set_glyph(character, Bitmap(33, 9)) }
+  expect font.paint_label(edit board, "B1", 0, 0)
+  expect not font.paint_label(edit board, "A1", 0, 0)
   font.set_glyph('A', Bitmap(32, 9))
-  expect font.bands.is_empty()
-  font.set_glyph('Ł', Bitmap(32, 9))
   expect font.paint_label(edit board, "A1", 0, 0)
 }

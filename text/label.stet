@@ -4,6 +4,7 @@
 // for a strip's edge. Nor is it decoded, since every byte has a glyph. In UTF-8 the letters from À
 // to ÿ all start with the same byte, which is given an empty glyph, and their second byte gets the
 // letter's. Any other first byte is too wide for a label, so that its text is left to the stencils.
+// So is a stop.
 
 part proofs/label
 
@@ -11,7 +12,7 @@ import ../raster/bitmap { Band, Bitmap, band_height }
 import ../raster/op { bit }
 import ../raster/strip { bits_below, word_size }
 import ./alphabet { Alphabet, ascii_size, first_character }
-import ./stencil { Stencil, band_dot }
+import ./stencil { Stencil, band_dot, first_stop }
 
 // A longer text is seldom narrow enough, so it isn't tried.
 const max_label_size = 14
@@ -58,7 +59,7 @@ pub spec fn Labels.agree_with(self, stencils: [Stencil], alphabet: Alphabet) -> 
 }
 
 spec fn ByteGlyph.is_copy_of(self, stencil: Stencil) -> Bool {
-  @width == stencil.width and @rows == stencil.rows and @last_row == stencil.last_row
+  @width == min(stencil.width, too_wide) and @rows == stencil.rows and @last_row == stencil.last_row
 }
 
 pub fn Labels.new(stencils: [Stencil], alphabet: Alphabet) -> Labels {
@@ -77,7 +78,11 @@ pub fn Labels.new(stencils: [Stencil], alphabet: Alphabet) -> Labels {
 
       code = if byte < ascii_size { byte } else { Int('À') + byte - ascii_size }
       stencil = stencils[alphabet.number_of(Size(code))]
-      ByteGlyph { rows: stencil.rows, last_row: stencil.last_row, width: stencil.width }
+      ByteGlyph {
+        rows: stencil.rows,
+        last_row: stencil.last_row,
+        width: min(stencil.width, too_wide),
+      }
     }),
   }
 }

@@ -7,37 +7,43 @@ import ../raster/rect { Rect, Span }
 import ../raster/strip { Shift, bits_below, word_size }
 import ./alphabet { Alphabet, ascii_size, first_character }
 
-const max_stencil_width = 32
+// A larger glyph has so many dots that a blit of its own costs little more, and needs no memory.
+pub const max_stencil_width = 32
 pub const max_stencil_height = 5 * band_height
 
-// A larger glyph has so many dots that a blit of its own costs little more, and needs no memory.
-pub fn suits_stencils(glyph: Bitmap) -> Bool {
-  glyph.width <= max_stencil_width and glyph.height <= max_stencil_height
-}
+// A glyph that's too wide gets a stop, which is a stencil that ends the band. It's a word wide, so
+// it always reaches a strip's edge, and needn't be looked for anywhere else.
+const stop_width = word_size
 
-// One band of a glyph. Any rows below the glyph's last are dark.
+// One band of a glyph, or a stop. Any rows below the glyph's last are dark.
 pub type Stencil {
   pub readonly rows: [u32; 8],
   pub readonly last_row: u32,
   pub readonly width: u32,
-} where width <= max_stencil_width
+} where width <= max_stencil_width or width == stop_width
   claim every x: Int, y: Int { x < @width or not @is_lit(x, y) }
+
+pub inline fn Stencil.is_stop(self) -> Bool { @width == stop_width }
 
 pub spec fn Stencil.is_lit(self, x: Int, y: Int) -> Bool {
   bit(if y == 8 { @last_row } else { @rows.get(y) else 0 }, x)
 }
 
-// Whether this is the band of the glyph that starts at row `top`.
+// Whether this is the band of the glyph that starts at row `top`, or the stop that it needs.
 pub spec fn Stencil.shows(self, glyph: Bitmap, top: Int) -> Bool {
   opaque
+  if glyph.width > max_stencil_width { return @is_stop() }
   @width == glyph.width and every x: Int, y: Int {
     @is_lit(x, y) == (0 <= y < band_height and glyph.is_lit(x, top + y))
   }
 }
 
 pub fn Stencil.new(glyph: Bitmap, top: Size) -> Stencil {
-  require glyph.width <= max_stencil_width
   claim result.shows(glyph, top)
+
+  if glyph.width > max_stencil_width {
+    return Stencil { rows: [0; 8], last_row: 0, width: stop_width }
+  }
 
   var rows = [u32(0); 8]
   for k in 0..8 { rows[k] = row_of(glyph, top + k) }
@@ -59,7 +65,7 @@ pub inline fn Stencil.band(self) -> Band {
   Band { rows, last_row: @last_row }
 }
 
-// Returns a dot of one band of a line of characters, or none if it's past either end.
+// Returns a dot of one band of a line of characters, or none if it's past either end or a stop.
 pub spec fn band_dot(
   stencils: [Stencil],
   alphabet: Alphabet,
@@ -72,12 +78,35 @@ pub spec fn band_dot(
 
   if codes.is_empty() or x < 0 { return none }
   stencil = stencils[alphabet.number(codes[0])]
+  if stencil.is_stop() { return none }
   if x < stencil.width { return stencil.is_lit(x, y) }
   band_dot(stencils, alphabet, codes[1..], x - stencil.width, y)
 }
 
-// Draws one band of a line of text, from x up to `right`. `stencils` has that band of each of the
-// alphabet's glyphs.
+// Returns where the first stop is in a line that starts at x, or `right` if there's none before
+// that.
+pub spec fn first_stop(
+  stencils: [Stencil],
+  alphabet: Alphabet,
+  codes: [Int],
+  x: Int,
+  right: Int,
+) -> Int {
+  require stencils.size == alphabet.size
+  decreases codes.size
+  claim min(x, right) <= result <= right
+
+  if codes.is_empty() or x >= right { return right }
+  stencil = stencils[alphabet.number(codes[0])]
+  if stencil.is_stop() {
+    x
+  } else {
+    first_stop(stencils, alphabet, codes[1..], x + stencil.width, right)
+  }
+}
+
+// Draws one band of a line of text, from x up to the first stop or else `right`, and returns that
+// place. `stencils` has that band of each of the alphabet's glyphs.
 pub inline fn draw_band(
   edit target: Bitmap,
   stencils: [Stencil],
@@ -87,7 +116,7 @@ pub inline fn draw_band(
   right: Size,
   rows: Span,
   op: Op,
-) {
+) -> Size {
   require stencils.size == alphabet.size, stencils.size > ascii_size, x < right <= target.width
   require rows.from + rows.length <= band_height, rows.to + rows.length <= target.height
   proved require is_utf8(text)
@@ -97,14 +126,19 @@ pub inline fn draw_band(
     band_dot(stencils, alphabet, codes, column - x, rows.source_of(row))
   })
 
+  claim result == first_stop(stencils, alphabet, codes, x, right)
+
   // The band lines up with one strip of the target, and `pen` and `limit` count from its edge.
   var band = Band.dark(), strip: Size = x / word_size, pen: Size = x % word_size, at: Size = 0
-  var limit = min(right - strip * word_size, word_size), mask = ~bits_below(pen)
+  var limit = min(right - strip * word_size, word_size), mask = ~bits_below(pen), stop = right
   while at < text.size {
     spec edge = strip * word_size
 
     invariant limit == min(right - edge, word_size) and pen < word_size and x <= edge + pen
     invariant every i in 0..64 { bit(mask, i) == (edge + i >= x) }
+    invariant stop == right
+      and first_stop(stencils, alphabet, codes, x, right)
+        == first_stop(stencils, alphabet, utf8_chars(text[at..]), edge + pen, right)
 
     // The line is on the target up to the edge, in the band up to the pen, and then still to come.
     invariant is_drawn(old target, target, window, op, (column, row) => {
@@ -133,12 +167,20 @@ pub inline fn draw_band(
     band = band.union(stencil.band().moved_right(pen))
     pen += Int(stencil.width)
     prove every column: Int, k: Int {
-      if max(edge, x) <= column < edge + min(pen, word_size) {
+      if max(edge, x)
+          <= column
+          < edge + if stencil.is_stop() { pen - stop_width } else { min(pen, word_size) } {
         band_dot(stencils, alphabet, codes, column - x, k) == band.is_lit(column - edge, k)
       }
     }
 
     if pen >= limit {
+      if stencil.is_stop() {
+        pen -= stop_width
+        stop = min(strip * word_size + pen, right)
+        break
+      }
+
       if right - strip * word_size <= word_size { break }
 
       // The rest of this glyph starts the next strip.
@@ -156,4 +198,5 @@ pub inline fn draw_band(
   }
 
   band.mix(edit target, strip, rows, op, mask & bits_below(min(pen, limit)))
+  stop
 }

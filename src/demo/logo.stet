@@ -5,6 +5,9 @@ import flipdot { Bitmap, Font, Rect, classic_font }
 const flight = "GU148 09:05 São Paulo C14 Go to gate"
 const notice = "Mind the gap. ".repeat(100)
 
+// A frame of labels is too quick for the clock, so frames are timed in batches.
+const batch_size = 50
+
 fn with_logo(take font: Font, width: Size) -> Font {
   var logo = Bitmap(width, font.height)
   logo.fill(logo.bounds(), :set)
@@ -13,14 +16,16 @@ fn with_logo(take font: Font, width: Size) -> Font {
 }
 
 // Draws 128 times in each frame, with each font in turn. Prints the second font's time as a
-// percentage of the first's, going by their best frames, which suits a busy machine.
+// percentage of the first's, going by their best batches, which suits a busy machine.
 fn compare(name: Str, fonts: [Font; 2], frames: Size, draw: fn(Font, edit Bitmap, Int, Int)) {
   var boards = [Bitmap(960, 346), Bitmap(960, 346)], best: [Duration; 2] = [1h, 1h]
-  for _ in 0..frames {
+  for _ in 0..frames.ceil_div(batch_size) {
     for i, font in fonts {
       start = Clock.monotonic()
-      for place in 0..128 {
-        draw(font, edit boards[i], place / 32 * 240, place % 32 * 10)
+      for _ in 0..batch_size {
+        for place in 0..128 {
+          draw(font, edit boards[i], place / 32 * 240, place % 32 * 10)
+        }
       }
 
       best[i] = min(best[i], Clock.monotonic() - start)

@@ -89,14 +89,19 @@ const texts = [
   "Go to gate",
   "Jyväskylä",
   "Łódź 日本",
+  "A✈B",
   "Santiago de Querétaro, by way of Málaga",
 ]
 
-// Returns the built-in font with new glyphs, for characters that it had and that it lacked.
+// Returns the built-in font with new glyphs, for characters that it had and that it lacked. The
+// last is too wide for a stencil.
 fn font_with_more_glyphs(edit rng: random.Rng) -> Font {
   var font = classic_font()
-  for character in "1äŁ日".chars {
-    font.set_glyph(character, noise(7, font.height, edit rng)) catch e {
+  for character in "1äŁ日✈".chars {
+    font.set_glyph(
+      character,
+      noise(if character == '✈' { 33 } else { 7 }, font.height, edit rng),
+    ) catch e {
       panic("the glyph is as high as the font: {e}")
     }
   }

@@ -2,31 +2,69 @@
 
 part of font
 
-proof fn Font.band_has_the_dot(self, band: Int, codes: [Int], x: Int, y: Int) {
-  require 0 <= band < @bands.size, 0 <= y < band_height
+proof fn Font.band_has_the_dot(
+  self,
+  band: Int,
+  codes: [Int],
+  start: Int,
+  right: Int,
+  x: Int,
+  y: Int,
+) {
+  require 0 <= band < @bands.size, 0 <= y < band_height, x < right
   decreases codes.size
 
   row = band * band_height + y
-  dot = band_dot(@bands[band], @alphabet, codes, x, y)
-  claim if row < @height { dot == @line_dot(codes, x, row) } else { dot != true }
+  dot = band_dot(@bands[band], @alphabet, codes, x - start, y)
+  claim if x >= first_stop(@bands[band], @alphabet, codes, start, right) {
+    dot is none
+  } else if row < @height {
+    dot == @line_dot(codes, x - start, row)
+  } else {
+    dot != true
+  }
 
   if not codes.is_empty() {
     number = @alphabet.number(codes[0])
     unfold @bands[band][number].shows(@glyphs[number], band * band_height)
-    @band_has_the_dot(band, codes[1..], x - @glyphs[number].width, y)
+    @band_has_the_dot(band, codes[1..], start + @glyphs[number].width, right, x, y)
   }
 }
 
-proof fn Font.band_is_part_of_line(self, band: Int, codes: [Int], x: Int, y: Int, rows: Span) {
+proof fn Font.bands_stop_together(self, band: Int, codes: [Int], x: Int, right: Int) {
+  require 0 <= band < @bands.size
+  decreases codes.size
+  claim first_stop(@bands[band], @alphabet, codes, x, right)
+    == first_stop(@bands[0], @alphabet, codes, x, right)
+
+  if not codes.is_empty() {
+    number = @alphabet.number(codes[0])
+    unfold @bands[band][number].shows(@glyphs[number], band * band_height)
+    unfold @bands[0][number].shows(@glyphs[number], 0)
+    @bands_stop_together(band, codes[1..], x + @glyphs[number].width, right)
+  }
+}
+
+proof fn Font.band_is_part_of_line(
+  self,
+  band: Int,
+  codes: [Int],
+  x: Int,
+  y: Int,
+  right: Int,
+  rows: Span,
+) {
   require 0 <= band < @bands.size, rows.to - rows.from == y + band * band_height
   require rows.from + rows.length <= band_height, rows.to + rows.length <= y + @height
+
+  stop = first_stop(@bands[band], @alphabet, codes, x, right)
   claim every column: Int, row: Int {
-    if rows.covers(row) {
+    if column < right and rows.covers(row) {
       band_dot(@bands[band], @alphabet, codes, column - x, rows.source_of(row))
-        == @line_dot(codes, column - x, row - y)
+        == if column < stop { @line_dot(codes, column - x, row - y) } else { none }
     }
   } by {
-    @band_has_the_dot(band, codes, column - x, rows.source_of(row))
+    @band_has_the_dot(band, codes, x, right, column, rows.source_of(row))
   }
 }
 
@@ -40,7 +78,8 @@ proof fn Font.label_is_the_line(self, text: [u8], x: Int, y: Int) {
   } by {
     if @labels is some(labels) and labels.width_of(text) < too_wide and 0 <= row - y < band_height {
       labels.bytes_have_the_dot(@bands[0], @alphabet, text, column - x, row - y)
-      @band_has_the_dot(0, utf8_chars(text), column - x, row - y)
+      labels.has_no_stop(@bands[0], @alphabet, text, x, column + 1)
+      @band_has_the_dot(0, utf8_chars(text), x, column + 1, column, row - y)
     }
   }
 }

@@ -27,3 +27,26 @@ pub proof fn Labels.bytes_have_the_dot(
     @bytes_have_the_dot(stencils, alphabet, text[size..], x - stencil.width, y)
   }
 }
+
+pub proof fn Labels.has_no_stop(
+  self,
+  stencils: [Stencil],
+  alphabet: Alphabet,
+  text: [u8],
+  x: Int,
+  right: Int,
+) {
+  require stencils.size == alphabet.size,
+    @agree_with(stencils, alphabet),
+    is_utf8(text),
+    @width_of(text) < too_wide
+  decreases text.size
+  claim first_stop(stencils, alphabet, utf8_chars(text), x, right) == right
+
+  if not text.is_empty() {
+    stencil = stencils[alphabet.number(utf8_point(text, 0))]
+    size = utf8_width(text[0])
+    prove size <= 2 and @by_byte[text[size - 1]].is_copy_of(stencil)
+    @has_no_stop(stencils, alphabet, text[size..], x + stencil.width, right)
+  }
+}
