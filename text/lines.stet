@@ -124,17 +124,25 @@ inline fn Font.longest_line(self, text: Str, start: Size, width: Int, cut: Cut) 
     (number, next) = @alphabet.read(text, at)
     if @glyphs[number].width > width - used { break }
     used += @glyphs[number].width
-    may_cut = match cut {
-      :between_words => text[at] == '-' and not starts_word(text, at) or is_blank(text, next)
-      :outside_numbers => not (text[at].is_digit() and next < text.size and text[next].is_digit())
-      :anywhere => true
+    if text[at] != ' ' and cut.can_follow(text, at, next) {
+      line = Line { start, end: next, width: used }
     }
 
-    if text[at] != ' ' and may_cut { line = Line { start, end: next, width: used } }
     at = next
   }
 
   line
+}
+
+// True if a line may be cut after the character at `at..next`.
+inline fn Cut.can_follow(self, text: Str, at: Size, next: Size) -> Bool {
+  require at < text.size
+
+  match self {
+    :between_words => text[at] == '-' and not starts_word(text, at) or is_blank(text, next)
+    :outside_numbers => not (text[at].is_digit() and next < text.size and text[next].is_digit())
+    :anywhere => true
+  }
 }
 
 // Returns the last byte up to the limit at which a line may end, or its start if there's none.
