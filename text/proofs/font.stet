@@ -39,8 +39,6 @@ proof fn Font.bands_stop_together(self, band: Int, codes: [Int], x: Int, right: 
 
   if not codes.is_empty() {
     number = @alphabet.number(codes[0])
-    unfold @bands[band][number].shows(@glyphs[number], band * band_height)
-    unfold @bands[0][number].shows(@glyphs[number], 0)
     @bands_stop_together(band, codes[1..], x + @glyphs[number].width, right)
   }
 }
@@ -64,6 +62,7 @@ proof fn Font.band_is_part_of_line(
         == if column < stop { @line_dot(codes, column - x, row - y) } else { none }
     }
   } by {
+    // It's true of each dot by itself.
     @band_has_the_dot(band, codes, x, right, column, rows.source_of(row))
   }
 }

@@ -46,7 +46,6 @@ pub proof fn Labels.has_no_stop(
   if not text.is_empty() {
     stencil = stencils[alphabet.number(utf8_point(text, 0))]
     size = utf8_width(text[0])
-    prove size <= 2 and @by_byte[text[size - 1]].is_copy_of(stencil)
     @has_no_stop(stencils, alphabet, text[size..], x + stencil.width, right)
   }
 }

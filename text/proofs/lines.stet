@@ -77,13 +77,7 @@ proof fn Font.only_a_narrow_cell_parts_a_sign(self, text: Str, start: Int, width
     prove @last_end(text, start, width, :between_words, text.size) == start
     if sign > start {
       end = before_blanks(text, sign)
-      prove start < end < sign
       @spans_add_up(text, start, end, sign + 1)
-      prove @may_end(text, start, end, width, :between_words)
     }
-
-    prove sign == start
-    character_at(text, sign + 1)
-    prove not @may_end(text, start, sign + 2, width, :anywhere)
   }
 }
