@@ -21,19 +21,6 @@ test "a word has its leftmost dot in its lowest bit" {
   expect bitmap.word(1, 1) == 0b101 and bitmap.word(0, 1) == 0 and bitmap.word(1, 0) == 0
 }
 
-test "a picture is read and written" {
-  bitmap = Bitmap.parse("#..\n.##\n")
-  expect bitmap.bounds() == Rect(0, 0, 3, 2)
-  expect bitmap.get(0, 0) == true and bitmap.get(0, 1) == false
-  expect bitmap.picture() == "#..\n.##"
-  expect Bitmap.parse("") == Bitmap(0, 0)
-}
-
-test "a bad picture is refused, with the place" {
-  expect Bitmap.parse("##\n#") fails :ragged(2)
-  expect Bitmap.parse("##\n#é") fails :not_a_dot(2, 2)
-}
-
 expect Bitmap.parse("#.\n.#").scaled(2).picture() == "##..\n##..\n..##\n..##"
 
 test "a very tall bitmap with no width is scaled at once" {

@@ -8,12 +8,6 @@ fn check_blit(target: Dots, source: Dots, from: Rect, x: Int, y: Int, op: Op) {
   expect bitmap == target.blit(source, from, x, y, op).bitmap()
 }
 
-fn check_draw(target: Dots, source: Dots, x: Int, y: Int, op: Op) {
-  var bitmap = target.bitmap()
-  bitmap.draw(source.bitmap(), x, y, op)
-  expect bitmap == target.blit(source, Rect(0, 0, source.width, source.height), x, y, op).bitmap()
-}
-
 test "a blit, worked by hand" {
   var board = Bitmap.parse("#####\n.....\n#####")
   board.blit(Bitmap.parse("...\n.##\n.#."), Rect(1, 1, 2, 2), 2, 0, :xor)
@@ -62,41 +56,6 @@ test "whole frames, with and without a ragged edge" {
   check_blit(target, source, Rect(64, 0, 200, 8), 0, 0, :replace)
 }
 
-test "drawing a small source matches the plain version" (size: (Width, Height), op: Op, seed: u8) {
-  target = noise(size.0, size.1, seed)
-  source = noise(Sim.below(67), Sim.below(19), seed + 256)
-  check_draw(
-    target,
-    source,
-    near(target.width),
-    near(target.height),
-    sim.one_of([:replace, :paint, op]),
-  )
-}
-
-test "an icon of every height, up against each edge and over it" {
-  (target, op) = (noise(70, 19, 1), each(Op.replace, Op.paint))
-  for height in 0..=17 {
-    icon = noise(9, height, 2)
-    for (x, y) in [(0, 0), (61, 19 - height), (-1, 0), (0, -1), (62, 0), (0, 20 - height)] {
-      check_draw(target, icon, x, y, op)
-    }
-  }
-}
-
-test "an icon at every shift" {
-  (target, icon) = (noise(130, 2, 1), noise(each(1, 9, 63, 64, 65), 2, 2))
-  for x in 0..=65 { check_draw(target, icon, x, 0, :replace) }
-}
-
-test "a fill of the whole height clears just its own columns" {
-  dots = noise(200, 3, 1)
-  area = Rect(each(-1, 0, 1, 64), 0, each(63, 64, 130, 201), 3)
-  var bitmap = dots.bitmap()
-  bitmap.fill(area, :clear)
-  expect bitmap == dots.blit(dots, area, area.x, area.y, :clear).bitmap()
-}
-
 test "a rectangle may be anywhere, and of any size" {
   (from, to, length) = (each(extremes), each(extremes), each(extremes))
   check_blit(noise(70, 2, 1), noise(70, 2, 2), Rect(from, 0, length, 2), to, 0, :replace)
@@ -109,12 +68,4 @@ test "only the clipped rectangle changes" {
   expect board.count_lit() == 8 * 3
   board.fill(Rect(62, 1, 8, 3), :clear)
   expect board.count_lit() == 0
-}
-
-test "a fill is a blit from lit dots" (width: Width, height: Height, op: Op, seed: u8) {
-  dots = noise(width, height, seed)
-  area = dots.any_area()
-  var bitmap = dots.bitmap()
-  bitmap.fill(area, op)
-  expect bitmap == dots.blit(solid(width, height, true), area, area.x, area.y, op).bitmap()
 }

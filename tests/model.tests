@@ -58,3 +58,25 @@ pub fn Dots.any_area(self) -> Rect {
 }
 
 pub const extremes = [Int.min_value(), 3 - Int.max_value(), -1, 0, 65, Int.max_value()]
+
+// Checks that `draw` combines `source_at` into just the dots of the area for which it has one.
+pub fn check_area(
+  dots: Dots,
+  area: Rect,
+  op: Op,
+  source_at: fn(Int, Int) -> Bool?,
+  draw: fn(edit Bitmap),
+) {
+  var expected = dots.bitmap()
+  for y in 0..dots.height {
+    for x in 0..dots.width {
+      if is_in(area, x, y) and source_at(x, y) is some(dot) {
+        expected.set(x, y, op.apply(dot, dots.at(x, y) == true))
+      }
+    }
+  }
+
+  var bitmap = dots.bitmap()
+  draw(edit bitmap)
+  expect bitmap == expected
+}

@@ -1,4 +1,6 @@
 import flipdot { Bitmap, Fit, Font, Op, Rect, WrongHeight, classic_font }
+import sim
+import ./font_model { any_text, check_text, known, plain_font, unknown }
 import ./model { noise }
 
 fn barred_l() -> Bitmap {
@@ -135,4 +137,36 @@ test "a glyph of the wrong height is refused, and changes nothing" {
   character: Char = each('A', 'Ł')
   expect font.set_glyph(character, Bitmap(6, each(0, 8, 10))) fails WrongHeight { .. }
   expect font.render("AŁ") == classic_font().render("AŁ")
+}
+
+// A glyph may be too wide for a stencil, so a character can lose its quicker ways and get them
+// back.
+test "a font that's given glyphs matches the plain version after each one" (op: Op, seed: u8) {
+  var plain = plain_font(sim.one_of([0, 7, 32, 33]), sim.one_of([0, 1, 9, 9, 10, 19, 46]))
+  var font = plain.font()
+  dots = noise(100, 20, seed)
+  characters = sim.one_of(["I?éèЯ", known + unknown])
+  for step in 0..Sim.below(8) {
+    character = sim.one_of(characters.char_list())
+    glyph = noise(sim.one_of([0, 1, 5, 8, 32, 33, 70]), font.height, seed + step)
+    font.set_glyph(character, glyph.bitmap())
+    plain.glyphs[character] = glyph
+    for other in (known + unknown).chars {
+      expect font.glyph(other) == (plain.glyphs.get(other) else plain.missing).bitmap()
+    }
+
+    text = "{character}{any_text(characters, Sim.below(6))}"
+    check_text(plain, font, dots, text, dots.any_area(), Sim.below(30), 1, sim.one_of([:paint, op]))
+  }
+}
+
+test "a label tells a glyph that was given from those that end in the same byte" {
+  var plain = plain_font(20, 3)
+  var font = plain.font()
+  (given, dots) = (each((known + unknown).char_list()), noise(30, 9, 1))
+  plain.glyphs[given] = noise(11, 3, 7)
+  font.set_glyph(given, noise(11, 3, 7).bitmap())
+  for character in (known + unknown).chars {
+    check_text(plain, font, dots, "{character}", Rect(0, 0, 30, 9), 1, 0, :paint)
+  }
 }

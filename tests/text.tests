@@ -1,73 +1,7 @@
 import flipdot { Bitmap, Font, Op, Rect }
 import sim
-import ./model { Dots, Height, Width, extremes, is_in, near, noise }
-
-// The plain version of a font: its glyphs in a Map, drawn one dot at a time.
-data PlainFont { glyphs: Map<Char, Dots>, missing: Dots }
-
-fn PlainFont.font(self) -> Font {
-  Font(
-    Map.of_pairs(@glyphs.map((character, dots) => (character, dots.bitmap()))),
-    @missing.bitmap(),
-  )
-}
-
-fn PlainFont.draw(self, dots: Dots, text: Str, window: Rect, x: Int, y: Int, op: Op) -> Bitmap {
-  var bitmap = dots.bitmap(), pen = i128(x)
-  for character in text.chars {
-    glyph = @glyphs.get(character) else @missing
-    for i, is_lit in glyph.lit {
-      (column, row) = (pen + i % glyph.width, i128(y) + i / glyph.width)
-      if is_in(window, column, row) and dots.at(column, row) is some(was_lit) {
-        bitmap.set(Int(column), Int(row), op.apply(is_lit, was_lit))
-      }
-    }
-
-    pen += glyph.width
-  }
-
-  bitmap
-}
-
-// Characters of each length in UTF-8. Some of them end in the same byte, as é, ©, ũ and 旉 do.
-const known = "\u{0}AIW\u{7f}\u{80}©ÀéÿĀũЖ\u{7ff}\u{800}日😀"
-const unknown = "?\nªèĩЯ旉😁\u{10ffff}"
-
-// The first glyph has no width, and the second is the widest.
-fn plain_font(widest: Size, height: Size) -> PlainFont {
-  var glyphs = Map<Char, Dots>()
-  for i, character in known.char_list() {
-    glyphs[character] = noise(i * widest % (widest + 1), height, i)
-  }
-
-  PlainFont { glyphs, missing: noise(min(widest, 3), height, 99) }
-}
-
-// Checks the text in the window, and with none.
-fn check_text(
-  plain: PlainFont,
-  font: Font,
-  dots: Dots,
-  text: Str,
-  window: Rect,
-  x: Int,
-  y: Int,
-  op: Op,
-) {
-  var clipped = dots.bitmap()
-  var whole = copy clipped
-  font.draw_clipped(edit clipped, text, window, x, y, op)
-  expect clipped == plain.draw(dots, text, window, x, y, op)
-  font.draw(edit whole, text, x, y, op)
-  expect whole == plain.draw(dots, text, whole.bounds(), x, y, op)
-}
-
-fn any_text(characters: Str, size: Size) -> Text {
-  choices = characters.char_list()
-  var text = ""
-  for _ in 0..size { text.push_char(sim.one_of(choices)) }
-  text
-}
+import ./font_model { PlainFont, any_text, check_text, known, plain_font, unknown }
+import ./model { Height, Width, extremes, near, noise }
 
 test "text matches the plain version" (size: (Width, Height), op: Op, seed: u8) {
   plain = plain_font(Sim.below(36), Sim.below(21))
@@ -175,37 +109,5 @@ test "each character has its own glyph and width" {
     glyph = plain.glyphs.get(character) else plain.missing
     expect font.glyph(character) == glyph.bitmap()
     expect font.width_of("{character}") == glyph.width
-  }
-}
-
-// A glyph may be too wide for a stencil, so a character can lose its quicker ways and get them
-// back.
-test "a font that's given glyphs matches the plain version after each one" (op: Op, seed: u8) {
-  var plain = plain_font(sim.one_of([0, 7, 32, 33]), sim.one_of([0, 1, 9, 9, 10, 19, 46]))
-  var font = plain.font()
-  dots = noise(100, 20, seed)
-  characters = sim.one_of(["I?éèЯ", known + unknown])
-  for step in 0..Sim.below(8) {
-    character = sim.one_of(characters.char_list())
-    glyph = noise(sim.one_of([0, 1, 5, 8, 32, 33, 70]), font.height, seed + step)
-    font.set_glyph(character, glyph.bitmap())
-    plain.glyphs[character] = glyph
-    for other in (known + unknown).chars {
-      expect font.glyph(other) == (plain.glyphs.get(other) else plain.missing).bitmap()
-    }
-
-    text = "{character}{any_text(characters, Sim.below(6))}"
-    check_text(plain, font, dots, text, dots.any_area(), Sim.below(30), 1, sim.one_of([:paint, op]))
-  }
-}
-
-test "a label tells a glyph that was given from those that end in the same byte" {
-  var plain = plain_font(20, 3)
-  var font = plain.font()
-  (given, dots) = (each((known + unknown).char_list()), noise(30, 9, 1))
-  plain.glyphs[given] = noise(11, 3, 7)
-  font.set_glyph(given, noise(11, 3, 7).bitmap())
-  for character in (known + unknown).chars {
-    check_text(plain, font, dots, "{character}", Rect(0, 0, 30, 9), 1, 0, :paint)
   }
 }

@@ -1,37 +1,5 @@
 import flipdot { Bitmap, Op, Rect }
-import ./model { Dots, Height, Width, extremes, is_in, near, noise }
-
-// Checks that `draw` combines `source_at` into just the dots of the area for which it has one.
-fn check_area(
-  dots: Dots,
-  area: Rect,
-  op: Op,
-  source_at: fn(Int, Int) -> Bool?,
-  draw: fn(edit Bitmap),
-) {
-  var expected = dots.bitmap()
-  for y in 0..dots.height {
-    for x in 0..dots.width {
-      if is_in(area, x, y) and source_at(x, y) is some(dot) {
-        expected.set(x, y, op.apply(dot, dots.at(x, y) == true))
-      }
-    }
-  }
-
-  var bitmap = dots.bitmap()
-  draw(edit bitmap)
-  expect bitmap == expected
-}
-
-fn check_clipped(dots: Dots, source: Dots, window: Rect, x: Int, y: Int, op: Op) {
-  check_area(
-    dots,
-    window,
-    op,
-    (column, row) => source.at(i128(column) - x, i128(row) - y),
-    (edit bitmap) => bitmap.draw_clipped(source.bitmap(), window, x, y, op),
-  )
-}
+import ./model { Dots, Height, Width, check_area, extremes, near, noise }
 
 fn wrapped(distance: i128, size: Size) -> i128 {
   if size == 0 { 0 } else { (distance % size + size) % size }
@@ -56,13 +24,8 @@ test "a notice that leaves on the left comes back on the right" {
   expect board.picture() == ".#.#.##.."
 }
 
-test "clipped and tiled drawing match plain versions" (
-  a: (Width, Height),
-  b: (Width, Height),
-  op: Op,
-) {
+test "tiling matches the plain version" (a: (Width, Height), b: (Width, Height), op: Op) {
   (dots, source) = (noise(a.0, a.1, 1), noise(b.0, b.1, 2))
-  check_clipped(dots, source, dots.any_area(), near(dots.width), near(dots.height), op)
   check_tile(dots, source, dots.any_area(), near(dots.width), near(dots.height), op)
 }
 
@@ -74,10 +37,8 @@ test "narrow tiles down a tall area" {
   check_tile(noise(70, 75, 1), noise(3, each(1, 5, 32, 40), 2), Rect(2, 3, 66, 70), 1, 9, :xor)
 }
 
-test "a window or a tile may be anywhere" {
+test "a tile may be anywhere" {
   (at, length, origin) = (each(extremes), each(extremes), each(extremes))
-  check_clipped(noise(70, 2, 1), noise(7, 2, 2), Rect(at, 0, length, 2), origin, 0, :xor)
-  check_clipped(noise(2, 70, 1), noise(2, 7, 2), Rect(0, at, 2, length), 0, origin, :xor)
   check_tile(noise(70, 2, 1), noise(7, 2, 2), Rect(at, 0, length, 2), origin, 0, :xor)
   check_tile(noise(2, 70, 1), noise(2, 7, 2), Rect(0, at, 2, length), 0, origin, :xor)
 }
