@@ -2,7 +2,7 @@
 // and tries every length of line.
 import flipdot { Across, Bitmap, Down, Fit, Font, Gap, Op, Rect, classic_font }
 import sim
-import ./model { noise }
+import ./model { any_text, noise }
 
 const digits = ascii_set("0123456789")
 
@@ -120,36 +120,18 @@ pub fn any_mark() -> Text { sim.one_of(["...", "...", ".", "", " é", "W ", "\n"
 
 // Mostly letters and spaces, with all that a cell treats specially, and some that it mustn't.
 pub fn any_notice() -> Text {
-  pieces = [
-    "a",
-    "Wi",
-    "lé",
-    "日",
-    "😀",
-    " ",
-    " ",
-    " ",
-    "-",
-    "\n",
-    "\r\n",
-    "\r",
-    "\t",
-    "\u{a0}",
-    ".",
-  ]
-  var text = ""
-  for _ in 0..Sim.below(20) { text.add(sim.one_of(pieces)) }
-  text
+  any_text(
+    ["a", "Wi", "lé", "日", "😀", " ", " ", " ", "-", "\n", "\r\n", "\r", "\t", "\u{a0}", "."],
+    20,
+  )
 }
 
 // Mostly numbers. The slash and the colon are next to the digits in ASCII, and ٣ isn't 0 to 9.
 pub fn any_numbers() -> Text {
-  pieces = [
-    "0", "9", "12", "345", "678", "a", " ", " ", "-", "-", "/", ":", "٣", "\n", "\r\n", "\r",
-  ]
-  var text = ""
-  for _ in 0..Sim.below(16) { text.add(sim.one_of(pieces)) }
-  text
+  any_text(
+    ["0", "9", "12", "345", "678", "a", " ", " ", "-", "-", "/", ":", "٣", "\n", "\r\n", "\r"],
+    16,
+  )
 }
 
 // The built-in font, or one whose glyphs may have no width or height, or a space wider than a cell.

@@ -1,6 +1,5 @@
 // The plain version of a font: its glyphs in a Map, drawn one dot at a time.
 import flipdot { Bitmap, Font, Op, Rect }
-import sim
 import ./model { Dots, is_in, noise }
 
 pub data PlainFont { glyphs: Map<Char, Dots>, missing: Dots }
@@ -60,11 +59,4 @@ pub fn check_text(
   expect clipped == plain.draw(dots, text, window, x, y, op)
   font.draw(edit whole, text, x, y, op)
   expect whole == plain.draw(dots, text, whole.bounds(), x, y, op)
-}
-
-pub fn any_text(characters: Str, size: Size) -> Text {
-  choices = characters.char_list()
-  var text = ""
-  for _ in 0..size { text.push_char(sim.one_of(choices)) }
-  text
 }

@@ -57,6 +57,13 @@ pub fn Dots.any_area(self) -> Rect {
   Rect(near(@width), near(@height), Sim.below(@width + 9), Sim.below(@height + 9))
 }
 
+// Returns a text of fewer than `limit` pieces, which are characters or strings.
+pub fn any_text<Piece: Shown + Copy>(pieces: [Piece], limit: Size) -> Text {
+  var text = ""
+  for _ in 0..Sim.below(limit) { text.add("{sim.one_of(pieces)}") }
+  text
+}
+
 pub const extremes = [Int.min_value(), 3 - Int.max_value(), -1, 0, 65, Int.max_value()]
 
 // Checks that `draw` combines `source_at` into just the dots of the area for which it has one.

@@ -1,21 +1,19 @@
 import flipdot { Bitmap, Rect }
 import sim
-import ./model { Dots, Height, Width, extremes, is_in, noise }
+import ./model { Dots, Height, Width, check_area, extremes, is_in, noise }
 
 fn check_scroll(dots: Dots, area: Rect, right: Int, down: Int, fill_lit: Bool) {
-  var expected = dots.bitmap()
-  for y in 0..dots.height {
-    for x in 0..dots.width {
-      if not is_in(area, x, y) { continue }
+  check_area(
+    dots,
+    area,
+    :replace,
+    (x, y) => {
       (from_x, from_y) = (i128(x) - right, i128(y) - down)
       moved = if is_in(area, from_x, from_y) { dots.at(from_x, from_y) } else { none }
-      expected.set(x, y, moved else fill_lit)
-    }
-  }
-
-  var bitmap = dots.bitmap()
-  bitmap.scroll(area, right, down, fill_lit)
-  expect bitmap == expected
+      moved else fill_lit
+    },
+    (edit bitmap) => bitmap.scroll(area, right, down, fill_lit),
+  )
 }
 
 test "a scroll, worked by hand" {

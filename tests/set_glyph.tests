@@ -1,7 +1,7 @@
 import flipdot { Bitmap, Fit, Font, Op, Rect, WrongHeight, classic_font }
 import sim
-import ./font_model { any_text, check_text, known, plain_font, unknown }
-import ./model { noise }
+import ./font_model { check_text, known, plain_font, unknown }
+import ./model { any_text, noise }
 
 fn barred_l() -> Bitmap {
   Bitmap.parse(".#.....\n.#.....\n.#.#...\n.##....\n##.....\n.#.....\n.#####.\n.......\n.......")
@@ -145,9 +145,9 @@ test "a font that's given glyphs matches the plain version after each one" (op: 
   var plain = plain_font(sim.one_of([0, 7, 32, 33]), sim.one_of([0, 1, 9, 9, 10, 19, 46]))
   var font = plain.font()
   dots = noise(100, 20, seed)
-  characters = sim.one_of(["I?éèЯ", known + unknown])
+  characters = sim.one_of(["I?éèЯ", known + unknown]).char_list()
   for step in 0..Sim.below(8) {
-    character = sim.one_of(characters.char_list())
+    character = sim.one_of(characters)
     glyph = noise(sim.one_of([0, 1, 5, 8, 32, 33, 70]), font.height, seed + step)
     font.set_glyph(character, glyph.bitmap())
     plain.glyphs[character] = glyph
@@ -155,7 +155,7 @@ test "a font that's given glyphs matches the plain version after each one" (op: 
       expect font.glyph(other) == (plain.glyphs.get(other) else plain.missing).bitmap()
     }
 
-    text = "{character}{any_text(characters, Sim.below(6))}"
+    text = "{character}{any_text(characters, 6)}"
     check_text(plain, font, dots, text, dots.any_area(), Sim.below(30), 1, sim.one_of([:paint, op]))
   }
 }

@@ -1,12 +1,12 @@
 import flipdot { Bitmap, Font, Op, Rect }
 import sim
-import ./font_model { PlainFont, any_text, check_text, known, plain_font, unknown }
-import ./model { Height, Width, extremes, near, noise }
+import ./font_model { PlainFont, check_text, known, plain_font, unknown }
+import ./model { Height, Width, any_text, extremes, near, noise }
 
 test "text matches the plain version" (size: (Width, Height), op: Op, seed: u8) {
   plain = plain_font(Sim.below(36), Sim.below(21))
   dots = noise(size.0, size.1, seed)
-  text = any_text(known + unknown, Sim.below(30))
+  text = any_text((known + unknown).char_list(), 30)
   (x, y) = (near(dots.width) - Sim.below(40), near(dots.height))
   check_text(plain, plain.font(), dots, text, dots.any_area(), x, y, op)
 }
@@ -43,7 +43,7 @@ test "a glyph that's too wide for a stencil may start at any shift, and be cut a
 test "a label matches the plain version" (size: (Width, Height), seed: u8) {
   plain = plain_font(Sim.below(14), Sim.below(11))
   (font, dots) = (plain.font(), noise(size.0, size.1, seed))
-  text = any_text(sim.one_of(["AIW?Àéèÿ", known + unknown]), Sim.below(12))
+  text = any_text(sim.one_of(["AIW?Àéèÿ", known + unknown]).char_list(), 12)
   (x, y) = (near(dots.width), near(dots.height))
   window = Rect(x + 1 - Sim.below(5), y + 1 - Sim.below(5), Sim.below(70), Sim.below(16))
   check_text(plain, font, dots, text, window, x, y, :paint)
