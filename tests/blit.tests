@@ -1,6 +1,5 @@
 import flipdot { Bitmap, Op, Rect }
-import sim
-import ./model { Dots, Height, Width, extremes, near, noise, solid }
+import ./model { Dots, Height, Width, extremes, near, noise }
 
 fn check_blit(target: Dots, source: Dots, from: Rect, x: Int, y: Int, op: Op) {
   var bitmap = target.bitmap()

@@ -1,7 +1,7 @@
 import flipdot { Across, Bitmap, Down, Fit, Font, Gap, Op, Rect, classic_font }
 import sim
 import ./cell_model { any_font, any_mark, any_notice, any_numbers, plain_draw, plain_layout }
-import ./model { extremes, is_in, near, noise }
+import ./model { extremes, near, noise }
 
 // Checks the answer in the built-in font, and that the picture is these lines at these places.
 fn check(

@@ -11,7 +11,7 @@ part proofs/label
 import ../raster/bitmap { Band, Bitmap, band_height }
 import ../raster/op { bit }
 import ../raster/strip { bits_below, word_size }
-import ./alphabet { Alphabet, ascii_size, first_character }
+import ./alphabet { Alphabet, ascii_size }
 import ./stencil { Stencil, band_dot, first_stop }
 
 // A longer text is seldom narrow enough, so it isn't tried.

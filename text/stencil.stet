@@ -4,7 +4,7 @@
 import ../raster/bitmap { Band, Bitmap, band_height, is_drawn }
 import ../raster/op { Op, bit }
 import ../raster/rect { Rect, Span }
-import ../raster/strip { Shift, bits_below, word_size }
+import ../raster/strip { bits_below, word_size }
 import ./alphabet { Alphabet, ascii_size, first_character }
 
 // A larger glyph has so many dots that a blit of its own costs little more, and needs no memory.
