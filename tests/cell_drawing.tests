@@ -73,6 +73,12 @@ test "the spaces before a lost number are dropped, and the line is placed withou
   check("Gate 112 closed", Rect(0, 0, 45, 9), :shortened, [("Gate...", 16, 0)], :right)
 }
 
+test "a shortened line keeps the minus sign of a number that it loses" {
+  check("Oslo -15 C", Rect(0, 0, 36, 9), :shortened, [("Oslo...", 0, 0)])
+  check("Oslo -15 C", Rect(0, 0, each(37, 48), 9), :shortened, [("Oslo -...", 0, 0)])
+  check("Oslo -15 C", Rect(0, 0, 49, 9), :shortened, [("Oslo -15...", 0, 0)])
+}
+
 test "a colon ends a run of digits" {
   check("Delayed to 10:45", Rect(0, 0, 80, 9), :shortened, [("Delayed to 10:...", 0, 0)])
 }
@@ -125,6 +131,11 @@ test "a line still ends after any other hyphen, before a space, or where it has 
   check("09:40-10:15", Rect(0, 0, 40, 19), :whole, [("09:40-", 0, 0), ("10:15", 0, 10)])
   check("Oslo (-5)", Rect(0, 0, 36, 19), :whole, [("Oslo (-", 0, 0), ("5)", 0, 10)])
   check("-5", Rect(0, 0, 6, 19), :whole, [("-", 0, 0), ("5", 0, 10)])
+}
+
+test "a separate accent is a box, and the text is still whole" {
+  expect classic_font().width_of("Zu\u{308}rich") == 39
+  check("Zu\u{308}rich", Rect(0, 0, 62, 9), :whole, [("Zu☃rich", 0, 0)])
 }
 
 test "nothing is drawn of a text that isn't shown" {

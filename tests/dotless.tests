@@ -1,6 +1,6 @@
 // A bitmap with no dots takes no memory, however long its other side is. So no call's work may grow
 // with that side, or the call would hang. `picture` is left out, as it writes a line for each row.
-import flipdot { Bitmap, Font, Op, Rect }
+import flipdot { Bitmap, Font, Op, Rect, classic_font }
 
 type Factor = Int where 0 <= it <= 4
 
@@ -46,4 +46,11 @@ test "a font with no dots is made, drawn, rendered and scaled at once" (op: Op, 
   expect board == Bitmap(9, 9)
   expect font.render("Aé") == Bitmap(2 * empty.width, empty.height)
   expect font.scaled(factor).render("é") == Bitmap(empty.width * factor, empty.height * factor)
+}
+
+test "scaling by 0 leaves no dots" {
+  expect Bitmap.parse("#.\n.#").scaled(0) == Bitmap(0, 0)
+  font = classic_font().scaled(0)
+  expect font.height == 0 and font.width_of("Oslo") == 0
+  expect font.fit_in_cell("Oslo", Rect(0, 0, 1, 1)) == :whole
 }

@@ -1,5 +1,5 @@
 // `draw` and `draw_clipped`, of a bitmap.
-import flipdot { Op, Rect }
+import flipdot { Bitmap, Op, Rect }
 import sim
 import ./model { Dots, Height, Width, check_area, extremes, near, noise }
 
@@ -44,6 +44,12 @@ test "an icon of every height, up against each edge and over it" {
 test "an icon at every shift" {
   (target, icon) = (noise(130, 2, 1), noise(each(1, 9, 63, 64, 65), 2, 2))
   for x in 0..=65 { check_draw(target, icon, x, 0, :replace) }
+}
+
+test "by default a source replaces the dots in its window" {
+  var row = Bitmap.parse("######")
+  row.draw_clipped(Bitmap.parse("..#."), Rect(2, 0, 3, 1), 1, 0)
+  expect row.picture() == "##.#.#"
 }
 
 test "clipped drawing matches the plain version" (a: (Width, Height), b: (Width, Height), op: Op) {

@@ -13,6 +13,17 @@ test "a dot that's copied onto its neighbor doesn't smear" {
   expect board.picture() == "#...\n.#..\n...."
 }
 
+test "a bitmap may be passed as its own source" {
+  row = Bitmap.parse("##.#..")
+  var blitted = copy row, drawn = copy row, tiled = copy row
+  blitted.blit(blitted, Rect(0, 0, 4, 1), 1, 0, :xor)
+  expect blitted.picture() == "#.###."
+  drawn.draw(drawn, 2, 0)
+  expect drawn.picture() == "####.#"
+  tiled.tile(tiled, row.bounds(), -1, 0)
+  expect tiled.picture() == "#.#..#"
+}
+
 test "a blit within a bitmap matches the plain version" (size: (Width, Height), op: Op, seed: u8) {
   dots = noise(size.0, size.1, seed)
   check_within(dots, dots.any_area(), near(dots.width), near(dots.height), op)

@@ -1,7 +1,7 @@
 import flipdot { Bitmap, Fit, Font, Op, Rect, WrongHeight, classic_font }
 import sim
 import ./font_model { check_text, known, plain_font, unknown }
-import ./model { any_text, noise }
+import ./model { any_text, noise, solid }
 
 fn barred_l() -> Bitmap {
   Bitmap.parse(".#.....\n.#.....\n.#.#...\n.##....\n##.....\n.#.....\n.#####.\n.......\n.......")
@@ -93,6 +93,16 @@ test "a wide glyph is drawn edge to edge with its neighbors" {
   expect font.render("A✈B") == expected
 }
 
+test "a wide glyph may be a cell's mark" {
+  var font = classic_font(), board = Bitmap(60, 9), expected = Bitmap(60, 9)
+  font.set_glyph('✈', solid(33, 9, true).bitmap())
+  (width, fit, line) =
+    each((50, Fit.shortened, "Fra✈"), (33, Fit.shortened, "✈"), (32, Fit.not_shown, ""))
+  expect font.draw_in_cell(edit board, "Frankfurt am Main", Rect(0, 0, width, 9), mark: "✈") == fit
+  font.draw(edit expected, line, 0, 0)
+  expect board == expected
+}
+
 test "only a font that's scaled later has the glyph" {
   var font = classic_font()
   (copied, earlier) = (copy font, font.scaled(2))
@@ -137,6 +147,12 @@ test "a glyph of the wrong height is refused, and changes nothing" {
   character: Char = each('A', 'Ł')
   expect font.set_glyph(character, Bitmap(6, each(0, 8, 10))) fails WrongHeight { .. }
   expect font.render("AŁ") == classic_font().render("AŁ")
+}
+
+test "a refusal names the character in words" {
+  var font = classic_font(), words = ""
+  font.set_glyph('Ł', Bitmap(6, 8)) catch e { words = "{e}" }
+  expect words == "the glyph for Ł isn't as high as the one for missing characters"
 }
 
 // A glyph may be too wide for a stencil, so a character can lose its quicker ways and get them

@@ -1,7 +1,13 @@
-import flipdot { Bitmap, Font, Op, Rect }
+import flipdot { Bitmap, Font, Op, Rect, classic_font }
 import sim
 import ./font_model { PlainFont, check_text, known, plain_font, unknown }
-import ./model { Height, Width, any_text, extremes, near, noise }
+import ./model { Height, Width, any_text, extremes, near, noise, solid }
+
+test "by default text in a window is painted, and so darkens no dot" {
+  var board = solid(22, 9, true).bitmap()
+  classic_font().draw_clipped(edit board, "Oslo", Rect(0, 0, 12, 9), 0, 0)
+  expect board.count_lit() == 198
+}
 
 test "text matches the plain version" (size: (Width, Height), op: Op, seed: u8) {
   plain = plain_font(Sim.below(36), Sim.below(21))

@@ -24,6 +24,12 @@ test "a notice that leaves on the left comes back on the right" {
   expect board.picture() == ".#.#.##.."
 }
 
+test "by default tiles replace the dots in their area" {
+  var row = Bitmap.parse("######")
+  row.tile(Bitmap.parse("#."), Rect(1, 0, 4, 1), 0, 0)
+  expect row.picture() == "#.#.##"
+}
+
 test "tiling matches the plain version" (a: (Width, Height), b: (Width, Height), op: Op) {
   (dots, source) = (noise(a.0, a.1, 1), noise(b.0, b.1, 2))
   check_tile(dots, source, dots.any_area(), near(dots.width), near(dots.height), op)
