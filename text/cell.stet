@@ -217,21 +217,3 @@ spec fn Font.has_room(self, count: Int, height: Int, gap: Int) -> Bool {
 }
 
 spec fn Font.block_height(self, count: Int, gap: Int) -> Int { count * @height + (count - 1) * gap }
-
-// Like `width_of`, but returns none as soon as the text is wider than the limit.
-fn Font.width_within(self, text: Str, limit: Int) -> Int? {
-  proved require limit >= 0
-  claim (result is not none) == (@line_width(utf8_chars(text)) <= limit)
-  claim if result is some(width) { width == @line_width(utf8_chars(text)) }
-
-  var width = 0
-  for character in text.chars {
-    invariant 0 <= width <= limit
-    invariant width + @line_width(utf8_chars(_rest)) == @line_width(utf8_chars(text))
-
-    if @glyph(character).width > limit - width { return none }
-    width += @glyph(character).width
-  }
-
-  width
-}
