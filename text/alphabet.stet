@@ -37,11 +37,6 @@ pub spec fn Alphabet.number(self, code: Int) -> Int {
   if code < 0 { missing_number } else { @numbers[start + code % page_size] }
 }
 
-pub proof fn Alphabet.number_is_not_shared(self, code: Int) {
-  require @number(code) != missing_number
-  claim every other: Int { other == code or @number(other) != @number(code) }
-}
-
 pub fn Alphabet.new() -> Alphabet {
   claim result.size == missing_number + 1
   claim every code: Size { result.number(code) == min(code, missing_number) }
@@ -53,14 +48,19 @@ pub fn Alphabet.new() -> Alphabet {
   }
 }
 
-// Gives the next number to a character.
-pub fn Alphabet.add(edit self, character: Char) {
-  require Int(character) >= ascii_size
-  claim @size == old @size + 1
+// Returns a number that the character shares with no other. If it had none, it's given the next.
+pub fn Alphabet.give_number(edit self, character: Char) -> Size {
+  spec had = (old self).number(Int(character))
+  claim result == if had == missing_number { old @size } else { had }
+  claim @size == max(old @size, result + 1)
   claim every code: Size {
-    @number(code) == if code == Int(character) { old @size } else { (old self).number(code) }
+    @number(code) == if code == Int(character) { result } else { (old self).number(code) }
   }
 
+  claim every code: Int { code == Int(character) or @number(code) != result }
+
+  number = @number_of(Int(character))
+  if number != missing_number { return number }
   page = Int(character) / page_size
   @page_starts.grow_to(page + 1, 0)
   if @page_starts[page] == 0 {
@@ -70,6 +70,7 @@ pub fn Alphabet.add(edit self, character: Char) {
 
   @numbers[@page_starts[page] + Int(character) % page_size] = u32(@size)
   @size += 1
+  @size - 1
 }
 
 pub inline fn Alphabet.number_of(self, code: Size) -> Size {

@@ -81,12 +81,7 @@ pub fn Font.new(glyphs: Map<Char, Bitmap>, missing: Bitmap) -> Font fails WrongH
     }
 
     if glyph.height != missing.height { fail WrongHeight { character } }
-    if Int(character) < ascii_size {
-      numbered[Int(character)] = glyph
-    } else {
-      alphabet.add(character)
-      numbered.push(glyph)
-    }
+    put(edit numbered, alphabet.give_number(character), glyph)
   }
 
   font_of(alphabet, numbered)
@@ -128,27 +123,26 @@ pub fn Font.set_glyph(edit self, character: Char, take glyph: Bitmap) fails Wron
   }
 
   if glyph.height != @height { fail WrongHeight { character } }
-  number = @own_number(character)
-  proof @alphabet.number_is_not_shared(Int(character))
-  for band in 0..@bands.size { @bands[band][number] = Stencil(glyph, band * band_height) }
   if glyph.width > max_stencil_width { @had_wide_glyph = true }
-  @glyphs[number] = glyph
+  number = @alphabet.give_number(character)
+  put(edit @glyphs, number, glyph)
+  for band in 0..@bands.size {
+    invariant every later in band..@bands.size { identical(@bands[later], (old @bands)[later]) }
+    invariant every done in 0..band {
+      @bands[done].size == @alphabet.size
+        and every i, stencil in @bands[done] { stencil.shows(@glyphs[i], done * band_height) }
+    }
+
+    put(edit @bands[band], number, Stencil(@glyphs[number], band * band_height))
+  }
+
   @labels = labels_of(@bands, @alphabet)
 }
 
-// Returns a number that the character shares with no other. If it has to be given a new one, that
-// starts with a copy of the glyph for missing characters.
-fn Font.own_number(edit self, character: Char) -> Size {
-  claim result == @alphabet.number(Int(character)), result != missing_number
-  claim @height == old @height, every code: Size { @glyph_of(code) == (old self).glyph_of(code) }
-
-  if @alphabet.number_of(Int(character)) == missing_number {
-    @alphabet.add(character)
-    @glyphs.push(@glyphs[missing_number])
-    for edit stencils in @bands { stencils.push(stencils[missing_number]) }
-  }
-
-  @alphabet.number_of(Int(character))
+// Keeps a character's item in a list that goes by the alphabet's numbers. A new number is always
+// the next one.
+inline fn put<Item>(edit items: List<Item>, number: Size, take item: Item) {
+  if number == items.size { items.push(item) } else { items[number] = item }
 }
 
 pub fn Font.glyph(self, character: Char) -> read Bitmap {
