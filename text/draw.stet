@@ -171,7 +171,7 @@ inline fn Font.draw_singly(
   }
 
   var pen = x, at: Size = 0
-  while at < text.size and (pen < until or @had_wide_glyph and pen < window.x + window.width) {
+  while at < text.size and (pen < until or @may_have_wide_glyph and pen < window.x + window.width) {
     invariant x <= pen and at <= text.size and is_utf8(text.bytes[at..])
     invariant is_drawn(old target, target, window, op, (column, row) => {
       if column < pen { @line_dot(codes, column - x, row - y) } else { none }
@@ -185,7 +185,7 @@ inline fn Font.draw_singly(
 
     (number, next) = @alphabet.read(text, at)
     glyph = @glyphs[number]
-    if pen >= until and glyph.width <= max_stencil_width { break }
+    if pen >= until and not is_wide(glyph) { break }
     if pen + glyph.width > window.x { target.draw_clipped(glyph, window, pen, y, op) }
     (pen, at) = (pen + glyph.width, next)
   }

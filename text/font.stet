@@ -7,12 +7,13 @@ import ../raster/bitmap { Bitmap, band_height, is_drawn }
 import ../raster/op { Op }
 import ../raster/rect { Rect, Span }
 import ./alphabet { Alphabet, ascii_size, missing_number }
-import ./label { Labels, too_wide }
+import ./label { Labels, max_label_width }
 import ./paragraphs {
   after_spaces, before_blanks, ends_paragraph, has_blank_at, is_blank, next_start,
   paragraph_ends_at, skip_spaces, start_after, starts_word, trimmed_size, word_starts_at,
 }
-import ./stencil { Stencil, band_dot, draw_band, first_stop, max_stencil_height, max_stencil_width }
+import ./stencil { Stencil, band_dot, draw_band, first_stop, max_stencil_height }
+import ./wide { is_wide }
 
 // Glyphs are drawn edge to edge, so each includes the gap that follows it. A line of text is then a
 // solid rectangle, and an operation such as :negative leaves no stripes in it.
@@ -22,8 +23,9 @@ pub type Font {
   glyphs: List<Bitmap>,  // Indexed by the alphabet's numbers, as each band is.
   // From the top down. It's empty if the font is too high for stencils.
   bands: List<List<Stencil>>,
-  labels: Labels?,       // Only a font of one band has them.
-  had_wide_glyph: Bool,  // If not, drawing needn't check whether a text starts with one.
+  labels: Labels?,  // Only a font of one band has them.
+  // If not, drawing needn't check whether a line starts with one. No picture depends on this.
+  may_have_wide_glyph: Bool,
   // A font that's in a constant has to meet the claims below. Given only data, the prover goes over
   // it dot by dot, and gives up. This field is never worked out, so it goes by the code that made
   // the font instead. It takes no memory.
@@ -95,8 +97,16 @@ fn font_of(take alphabet: Alphabet, take glyphs: List<Bitmap>) -> Font {
   height = glyphs[missing_number].height
   bands = bands_of(glyphs, height)
   labels = labels_of(bands, alphabet)
-  had_wide_glyph = glyphs.any(glyph => glyph.width > max_stencil_width)
-  Font { height, alphabet, glyphs, bands, labels, had_wide_glyph, made_by_code: proof_only(true) }
+  may_have_wide_glyph = glyphs.any(is_wide)
+  Font {
+    height,
+    alphabet,
+    glyphs,
+    bands,
+    labels,
+    may_have_wide_glyph,
+    made_by_code: proof_only(true),
+  }
 }
 
 fn bands_of(glyphs: [Bitmap], height: Size) -> List<List<Stencil>> {
@@ -123,7 +133,7 @@ pub fn Font.set_glyph(edit self, character: Char, take glyph: Bitmap) fails Wron
   }
 
   if glyph.height != @height { fail WrongHeight { character } }
-  if glyph.width > max_stencil_width { @had_wide_glyph = true }
+  if is_wide(glyph) { @may_have_wide_glyph = true }
   number = @alphabet.give_number(character)
   put(edit @glyphs, number, glyph)
   for band in 0..@bands.size {

@@ -3,8 +3,8 @@
 // A label is less than a word wide, so it's gathered from its last byte to its first, with no test
 // for a strip's edge. Nor is it decoded, since every byte has a glyph. In UTF-8 the letters from À
 // to ÿ all start with the same byte, which is given an empty glyph, and their second byte gets the
-// letter's. Any other first byte is too wide for a label, so that its text is left to the stencils.
-// So is a stop.
+// letter's. Any other first byte gets a stop, as a wide glyph does (see wide.stet), so that its
+// text is left to the stencils.
 
 part proofs/label
 
@@ -13,18 +13,19 @@ import ../raster/op { bit }
 import ../raster/strip { bits_below, word_size }
 import ./alphabet { Alphabet, ascii_size }
 import ./stencil { Stencil, band_dot, first_stop }
+import ./wide { label_stop_width }
 
 // A longer text is seldom narrow enough, so it isn't tried.
 const max_label_size = 14
 
-pub const too_wide = word_size - 1
+pub const max_label_width = label_stop_width - 1
 
 const byte_count = 256
 const first_lead_byte = 0xc0
 const latin_lead_byte = 0xc3
 
 // Like a stencil, but the loop can use its last row and its width straight from memory.
-type ByteGlyph { rows: [u32; 8], last_row: u64, width: u64 } where width <= too_wide
+type ByteGlyph { rows: [u32; 8], last_row: u64, width: u64 } where width <= label_stop_width
   claim every x: Int, y: Int { x < @width or not @is_lit(x, y) }
 
 spec fn ByteGlyph.is_lit(self, x: Int, y: Int) -> Bool {
@@ -53,13 +54,15 @@ pub spec fn Labels.agree_with(self, stencils: [Stencil], alphabet: Alphabet) -> 
     } else if byte == latin_lead_byte {
       glyph.width == 0
     } else {
-      glyph.width == too_wide
+      glyph.width == label_stop_width
     }
   }
 }
 
 spec fn ByteGlyph.is_copy_of(self, stencil: Stencil) -> Bool {
-  @width == min(stencil.width, too_wide) and @rows == stencil.rows and @last_row == stencil.last_row
+  @width == min(stencil.width, label_stop_width)
+    and @rows == stencil.rows
+    and @last_row == stencil.last_row
 }
 
 pub fn Labels.new(stencils: [Stencil], alphabet: Alphabet) -> Labels {
@@ -72,7 +75,7 @@ pub fn Labels.new(stencils: [Stencil], alphabet: Alphabet) -> Labels {
         return ByteGlyph {
           rows: [0; 8],
           last_row: 0,
-          width: if byte == latin_lead_byte { 0 } else { too_wide },
+          width: if byte == latin_lead_byte { 0 } else { label_stop_width },
         }
       }
 
@@ -81,7 +84,7 @@ pub fn Labels.new(stencils: [Stencil], alphabet: Alphabet) -> Labels {
       ByteGlyph {
         rows: stencil.rows,
         last_row: stencil.last_row,
-        width: min(stencil.width, too_wide),
+        width: min(stencil.width, label_stop_width),
       }
     }),
   }
@@ -118,7 +121,7 @@ pub inline fn Labels.paint(
   require room > 0
   claim result or identical(target, old target)
   claim if result {
-    @width_of(text.bytes) < too_wide and every column: Int, row: Int {
+    @width_of(text.bytes) <= max_label_width and every column: Int, row: Int {
       is_painted = column < min(x + room, target.width) and @is_lit(text.bytes, column - x, row - y)
       target.is_lit(column, row) == ((old target).is_lit(column, row) or is_painted)
     }
@@ -142,7 +145,7 @@ pub inline fn Labels.paint(
     total += glyph.width
   }
 
-  if total >= too_wide { return false }
+  if total > max_label_width { return false }
   var width = Int(total)
   if width > room or width > target.width - x {
     width = min(room, target.width - x)

@@ -6,24 +6,21 @@ import ../raster/op { Op, bit }
 import ../raster/rect { Rect, Span }
 import ../raster/strip { bits_below, word_size }
 import ./alphabet { Alphabet, ascii_size, first_character }
+import ./wide { is_wide, max_narrow_width, stencil_stop_width }
 
-// A larger glyph has so many dots that a blit of its own costs little more, and needs no memory.
-pub const max_stencil_width = 32
+// A higher glyph has so many dots that a blit of its own costs little more, and needs no memory.
 pub const max_stencil_height = 5 * band_height
 
-// A glyph that's too wide gets a stop, which is a stencil that ends the band. It's a word wide, so
-// it always reaches a strip's edge, and needn't be looked for anywhere else.
-const stop_width = word_size
-
-// One band of a glyph, or a stop. Any rows below the glyph's last are dark.
+// One band of a glyph, or the stop that ends a band at a wide glyph (see wide.stet). Any rows below
+// the glyph's last are dark.
 pub type Stencil {
   pub readonly rows: [u32; 8],
   pub readonly last_row: u32,
   pub readonly width: u32,
-} where width <= max_stencil_width or width == stop_width
+} where width <= max_narrow_width or width == stencil_stop_width
   claim every x: Int, y: Int { x < @width or not @is_lit(x, y) }
 
-pub inline fn Stencil.is_stop(self) -> Bool { @width == stop_width }
+pub inline fn Stencil.is_stop(self) -> Bool { @width == stencil_stop_width }
 
 pub spec fn Stencil.is_lit(self, x: Int, y: Int) -> Bool {
   bit(if y == 8 { @last_row } else { @rows.get(y) else 0 }, x)
@@ -32,7 +29,7 @@ pub spec fn Stencil.is_lit(self, x: Int, y: Int) -> Bool {
 // Whether this is the band of the glyph that starts at row `top`, or the stop that it needs.
 pub spec fn Stencil.shows(self, glyph: Bitmap, top: Int) -> Bool {
   opaque
-  if glyph.width > max_stencil_width { return @is_stop() }
+  if is_wide(glyph) { return @is_stop() }
   @width == glyph.width and every x: Int, y: Int {
     @is_lit(x, y) == (0 <= y < band_height and glyph.is_lit(x, top + y))
   }
@@ -41,8 +38,8 @@ pub spec fn Stencil.shows(self, glyph: Bitmap, top: Int) -> Bool {
 pub fn Stencil.new(glyph: Bitmap, top: Size) -> Stencil {
   claim result.shows(glyph, top)
 
-  if glyph.width > max_stencil_width {
-    return Stencil { rows: [0; 8], last_row: 0, width: stop_width }
+  if is_wide(glyph) {
+    return Stencil { rows: [0; 8], last_row: 0, width: stencil_stop_width }
   }
 
   var rows = [u32(0); 8]
@@ -51,7 +48,7 @@ pub fn Stencil.new(glyph: Bitmap, top: Size) -> Stencil {
 }
 
 fn row_of(glyph: Bitmap, y: Int) -> u32 {
-  require glyph.width <= max_stencil_width
+  require not is_wide(glyph)
   claim every x: Int { bit(result, x) == glyph.is_lit(x, y) }
 
   if glyph.has(0, y) { u32(glyph.word(0, y)) } else { 0 }
@@ -169,14 +166,14 @@ pub inline fn draw_band(
     prove every column: Int, k: Int {
       if max(edge, x)
           <= column
-          < edge + if stencil.is_stop() { pen - stop_width } else { min(pen, word_size) } {
+          < edge + if stencil.is_stop() { pen - stencil_stop_width } else { min(pen, word_size) } {
         band_dot(stencils, alphabet, codes, column - x, k) == band.is_lit(column - edge, k)
       }
     }
 
     if pen >= limit {
       if stencil.is_stop() {
-        pen -= stop_width
+        pen -= stencil_stop_width
         stop = min(strip * word_size + pen, right)
         break
       }

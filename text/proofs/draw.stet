@@ -70,12 +70,14 @@ proof fn Font.band_is_part_of_line(
 proof fn Font.label_is_the_line(self, text: [u8], x: Int, y: Int) {
   require is_utf8(text)
   claim every column: Int, row: Int {
-    if @labels is some(labels) and labels.width_of(text) < too_wide {
+    if @labels is some(labels) and labels.width_of(text) <= max_label_width {
       labels.is_lit(text, column - x, row - y)
         == (@line_dot(utf8_chars(text), column - x, row - y) == true)
     }
   } by {
-    if @labels is some(labels) and labels.width_of(text) < too_wide and 0 <= row - y < band_height {
+    if @labels is some(labels)
+        and labels.width_of(text) <= max_label_width
+        and 0 <= row - y < band_height {
       labels.bytes_have_the_dot(@bands[0], @alphabet, text, column - x, row - y)
       labels.has_no_stop(@bands[0], @alphabet, text, x, column + 1)
       @band_has_the_dot(0, utf8_chars(text), x, column + 1, column, row - y)

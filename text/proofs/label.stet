@@ -13,7 +13,7 @@ pub proof fn Labels.bytes_have_the_dot(
   require stencils.size == alphabet.size,
     @agree_with(stencils, alphabet),
     is_utf8(text),
-    @width_of(text) < too_wide
+    @width_of(text) <= max_label_width
   decreases text.size
   claim @is_lit(text, x, y) == (band_dot(stencils, alphabet, utf8_chars(text), x, y) == true)
 
@@ -39,7 +39,7 @@ pub proof fn Labels.has_no_stop(
   require stencils.size == alphabet.size,
     @agree_with(stencils, alphabet),
     is_utf8(text),
-    @width_of(text) < too_wide
+    @width_of(text) <= max_label_width
   decreases text.size
   claim first_stop(stencils, alphabet, utf8_chars(text), x, right) == right
 
