@@ -101,53 +101,26 @@ simd fn Font.paint_clipped_label(
   @labels is some(labels) and labels.paint(edit target, text, x, y, room)
 }
 
-// Draws any text, in any font, under any operation.
+// Draws any text, in any font, under any operation. It uses stencils where it can, and blits the
+// glyphs before and after them.
 simd fn Font.draw_line(self, edit target: Bitmap, text: Str, window: Rect, x: Int, y: Int, op: Op) {
   claim @has_drawn(old target, target, text, window, x, y, op)
 
-  spec codes = utf8_chars(text)
   shown = window.intersection(target.bounds()).intersection(Rect(0, y, target.width, @height))
   if shown.is_empty() { return }
+  if @bands.is_empty() { return @blit_glyphs(edit target, text, shown, x, y, op) }
+
   right = shown.x + shown.width
-
-  // Glyphs are blitted singly until they're past the window's left edge, or if they have no
-  // stencils.
-  until = if @bands.is_empty() { right } else { shown.x }
-  (pen, at) = @draw_singly(edit target, text, shown, x, y, op, until)
+  (pen, at) = @blit_leading_glyphs(edit target, text, shown, x, y, op)
   if at >= text.size or pen >= right { return }
-  spec rest = utf8_chars(text.bytes[at..])
-  spec reach = first_stop(@bands[0], @alphabet, rest, pen, right)
-  var stop: Size = right
-  for band, stencils in @bands {
-    invariant stop == reach or y + band * band_height <= shown.y
-    invariant is_drawn(old target, target, shown, op, (column, row) => {
-      if column < pen or column < reach and row < y + band * band_height {
-        @line_dot(codes, column - x, row - y)
-      } else {
-        none
-      }
-    })
-
-    top = y + band * band_height
-    first = max(top, shown.y)
-    end = min(top + band_height, shown.y + shown.height)
-    if first >= end { continue }
-    rows = Span { from: first - top, to: first, length: end - first }
-    proof @bands_stop_together(band, rest, pen, right)
-    proof @band_is_part_of_line(band, rest, pen, y, right, rows)
-    stop = draw_band(edit target, stencils, @alphabet, text.bytes[at..], pen, right, rows, op)
-  }
-
-  // They're blitted singly again from the first that's too wide for a stencil.
+  stop = @draw_bands(edit target, text.bytes[at..], shown, pen, y, op)
   if stop < right {
-    remainder = Rect(stop, shown.y, right - stop, shown.height)
-    _ = @draw_singly(edit target, text, remainder, x, y, op, right)
+    @blit_glyphs(edit target, text, Rect(stop, shown.y, right - stop, shown.height), x, y, op)
   }
 }
 
-// Blits each glyph that starts left of `until`, and any wide ones that come next. Returns where the
-// rest starts, on the target and in the text.
-inline fn Font.draw_singly(
+// Draws the text a glyph at a time, which is slow but works for any glyph.
+inline fn Font.blit_glyphs(
   self,
   edit target: Bitmap,
   text: Str,
@@ -155,42 +128,100 @@ inline fn Font.draw_singly(
   x: Int,
   y: Int,
   op: Op,
-  until: Size,
-) -> (Int, Size) {
-  spec codes = utf8_chars(text)
-  claim x <= result.0, result.1 == text.size or result.1 < text.size and result.0 >= until
-  claim is_utf8(text.bytes[result.1..])
-  claim is_drawn(old target, target, window, op, (column, row) => {
-    if column < result.0 { @line_dot(codes, column - x, row - y) } else { none }
-  })
-
-  claim every column: Int, row: Int {
-    column < result.0
-      or @line_dot(codes, column - x, row - y)
-        == @line_dot(utf8_chars(text.bytes[result.1..]), column - result.0, row - y)
-  }
+) {
+  proved require @is_clipped(window, target, y)
+  claim @has_drawn(old target, target, text, window, x, y, op)
 
   var pen = x, at: Size = 0
-  while at < text.size and (pen < until or @may_have_wide_glyph and pen < window.x + window.width) {
-    invariant x <= pen and at <= text.size and is_utf8(text.bytes[at..])
-    invariant is_drawn(old target, target, window, op, (column, row) => {
-      if column < pen { @line_dot(codes, column - x, row - y) } else { none }
-    })
-
-    invariant every column: Int, row: Int {
-      column < pen
-        or @line_dot(codes, column - x, row - y)
-          == @line_dot(utf8_chars(text.bytes[at..]), column - pen, row - y)
-    }
+  while at < text.size and pen < window.x + window.width {
+    invariant @has_drawn_up_to(old target, target, text, window, x, y, op, pen, at)
 
     (number, next) = @alphabet.read(text, at)
-    glyph = @glyphs[number]
-    if pen >= until and not is_wide(glyph) { break }
-    if pen + glyph.width > window.x { target.draw_clipped(glyph, window, pen, y, op) }
-    (pen, at) = (pen + glyph.width, next)
+    (pen, at) = (blit_glyph(edit target, @glyphs[number], window, pen, y, op), next)
+  }
+}
+
+// Blits the glyphs that bands can't start with: those that start left of the window, and any wide
+// ones that come next. Returns where the rest starts, on the target and in the text.
+inline fn Font.blit_leading_glyphs(
+  self,
+  edit target: Bitmap,
+  text: Str,
+  window: Rect,
+  x: Int,
+  y: Int,
+  op: Op,
+) -> (Int, Size) {
+  proved require @is_clipped(window, target, y)
+  claim result.1 == text.size or result.1 < text.size and result.0 >= window.x
+  claim @has_drawn_up_to(old target, target, text, window, x, y, op, result.0, result.1)
+
+  var pen = x, at: Size = 0
+  while at < text.size
+      and (pen < window.x or @may_have_wide_glyph and pen < window.x + window.width) {
+    invariant @has_drawn_up_to(old target, target, text, window, x, y, op, pen, at)
+
+    (number, next) = @alphabet.read(text, at)
+    if pen >= window.x and not is_wide(@glyphs[number]) { break }
+    (pen, at) = (blit_glyph(edit target, @glyphs[number], window, pen, y, op), next)
   }
 
   (pen, at)
+}
+
+// Returns where the next glyph starts. One that's wholly left of the window costs no call.
+inline fn blit_glyph(
+  edit target: Bitmap,
+  glyph: Bitmap,
+  window: Rect,
+  x: Int,
+  y: Int,
+  op: Op,
+) -> Int {
+  if x + glyph.width > window.x { target.draw_clipped(glyph, window, x, y, op) }
+  x + glyph.width
+}
+
+// Draws the text from stencils, up to its first wide glyph or else the window's right edge, and
+// returns that place.
+inline fn Font.draw_bands(
+  self,
+  edit target: Bitmap,
+  text: [u8],
+  window: Rect,
+  x: Size,
+  y: Int,
+  op: Op,
+) -> Size {
+  proved require not @bands.is_empty(), is_utf8(text)
+  proved require @is_clipped(window, target, y), window.x <= x < window.x + window.width
+  spec codes = utf8_chars(text)
+  claim x <= result <= window.x + window.width
+  claim is_drawn(old target, target, window, op, (column, row) => {
+    if column < result { @line_dot(codes, column - x, row - y) } else { none }
+  })
+
+  right = window.x + window.width
+  spec reach = first_stop(@bands[0], @alphabet, codes, x, right)
+  var stop: Size = right
+  for band, stencils in @bands {
+    invariant stop == reach or y + band * band_height <= window.y
+    invariant is_drawn(old target, target, window, op, (column, row) => {
+      is_done = column < reach and row < y + band * band_height
+      if is_done { @line_dot(codes, column - x, row - y) } else { none }
+    })
+
+    top = y + band * band_height
+    first = max(top, window.y)
+    end = min(top + band_height, window.y + window.height)
+    if first >= end { continue }
+    rows = Span { from: first - top, to: first, length: end - first }
+    proof @bands_stop_together(band, codes, x, right)
+    proof @band_is_part_of_line(band, codes, x, y, right, rows)
+    stop = draw_band(edit target, stencils, @alphabet, text, x, right, rows, op)
+  }
+
+  stop
 }
 
 // Returns the text as a bitmap of its own. Text that's drawn often, such as a notice, is quicker to

@@ -114,8 +114,9 @@ pub inline fn draw_band(
   rows: Span,
   op: Op,
 ) -> Size {
-  require stencils.size == alphabet.size, stencils.size > ascii_size, x < right <= target.width
-  require rows.from + rows.length <= band_height, rows.to + rows.length <= target.height
+  proved require stencils.size == alphabet.size, stencils.size > ascii_size
+  proved require x < right <= target.width
+  proved require rows.from + rows.length <= band_height, rows.to + rows.length <= target.height
   proved require is_utf8(text)
   spec codes = utf8_chars(text)
   spec window = Rect(x, rows.to, right - x, rows.length)

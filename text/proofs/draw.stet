@@ -2,6 +2,40 @@
 
 part of font
 
+// Whether the window has dots, all of which are on the target and in the rows of a line at y.
+spec fn Font.is_clipped(self, window: Rect, target: Bitmap, y: Int) -> Bool {
+  0 <= window.x < window.x + window.width <= target.width
+    and max(0, y) <= window.y < window.y + window.height <= min(target.height, y + @height)
+}
+
+// Like `has_drawn`, for the columns left of the pen. The rest of the line starts there, and is the
+// text from the byte `at`.
+spec fn Font.has_drawn_up_to(
+  self,
+  before: Bitmap,
+  after: Bitmap,
+  text: Str,
+  window: Rect,
+  x: Int,
+  y: Int,
+  op: Op,
+  pen: Int,
+  at: Int,
+) -> Bool {
+  codes = utf8_chars(text)
+  x <= pen
+    and 0 <= at <= text.size
+    and is_utf8(text.bytes[at..])
+    and is_drawn(before, after, window, op, (column, row) => {
+      if column < pen { @line_dot(codes, column - x, row - y) } else { none }
+    })
+    and every column: Int, row: Int {
+      column < pen
+        or @line_dot(codes, column - x, row - y)
+          == @line_dot(utf8_chars(text.bytes[at..]), column - pen, row - y)
+    }
+}
+
 proof fn Font.band_has_the_dot(
   self,
   band: Int,
