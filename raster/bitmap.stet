@@ -119,7 +119,7 @@ pub simd fn Bitmap.count_lit(self) -> Int {
   claim never allocates
   claim never panics
   claim terminates
-  claim result == @lit_dots(@width, @height)
+  claim result == @spec_count_lit(@width, @height)
 
   var count = 0
   for page in reverse 0..@words.size.ceil_div(page_size) {
@@ -139,7 +139,7 @@ pub simd fn Bitmap.count_lit(self) -> Int {
 }
 
 // Returns how many dots are lit in the top left corner of this size.
-spec fn Bitmap.lit_dots(self, width: Int, height: Int) -> Int {
+spec fn Bitmap.spec_count_lit(self, width: Int, height: Int) -> Int {
   range_list(0, height).sum(y => range_list(0, width).count(x => @is_lit(x, y)))
 }
 

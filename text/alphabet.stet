@@ -28,18 +28,9 @@ pub type Alphabet { pub readonly size: Size, page_starts: List<u32>, numbers: Li
       or @numbers[j] > missing_number and every i in 0..j { @numbers[i] != @numbers[j] }
   }
 
-// `number_of`, for claims.
-pub spec fn Alphabet.number(self, code: Int) -> Int {
-  claim 0 <= result < @size
-
-  if 0 <= code < ascii_size { return code }
-  start = @page_starts.get(code / page_size) else return missing_number
-  if code < 0 { missing_number } else { @numbers[start + code % page_size] }
-}
-
 pub fn Alphabet.new() -> Alphabet {
   claim result.size == missing_number + 1
-  claim every code: Size { result.number(code) == min(code, missing_number) }
+  claim every code: Size { result.spec_number_of(code) == min(code, missing_number) }
 
   Alphabet {
     size: missing_number + 1,
@@ -50,14 +41,15 @@ pub fn Alphabet.new() -> Alphabet {
 
 // Returns a number that the character shares with no other. If it had none, it's given the next.
 pub fn Alphabet.give_number(edit self, character: Char) -> Size {
-  spec had = (old self).number(Int(character))
+  spec had = (old self).spec_number_of(Int(character))
   claim result == if had == missing_number { old @size } else { had }
   claim @size == max(old @size, result + 1)
   claim every code: Size {
-    @number(code) == if code == Int(character) { result } else { (old self).number(code) }
+    @spec_number_of(code)
+      == if code == Int(character) { result } else { (old self).spec_number_of(code) }
   }
 
-  claim every code: Int { code == Int(character) or @number(code) != result }
+  claim every code: Int { code == Int(character) or @spec_number_of(code) != result }
 
   number = @number_of(Int(character))
   if number != missing_number { return number }
@@ -75,12 +67,20 @@ pub fn Alphabet.give_number(edit self, character: Char) -> Size {
 
 pub inline fn Alphabet.number_of(self, code: Size) -> Size {
   claim result < @size
-  claim result == @number(code)
+  claim result == @spec_number_of(code)
   claim if code < ascii_size { result == code }
 
   if code < ascii_size { return code }
   start = @page_starts.get(code / page_size) else return missing_number
   @numbers[start + code % page_size]
+}
+
+pub spec fn Alphabet.spec_number_of(self, code: Int) -> Int {
+  claim 0 <= result < @size
+
+  if 0 <= code < ascii_size { return code }
+  start = @page_starts.get(code / page_size) else return missing_number
+  if code < 0 { missing_number } else { @numbers[start + code % page_size] }
 }
 
 // Returns the number of the UTF-8 character that starts at this byte, and where the next starts.
@@ -91,7 +91,7 @@ pub inline fn Alphabet.read(self, text: [u8], at: Size) -> (Size, Size) {
   claim if is_utf8(text[at..]) {
     codes = utf8_chars(text[at..])
     codes.size > 0
-      and result.0 == @number(codes[0])
+      and result.0 == @spec_number_of(codes[0])
       and result.1 == at + utf8_width(text[at])
       and is_utf8(text[result.1..])
       and utf8_chars(text[result.1..]) == codes[1..]

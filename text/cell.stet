@@ -96,9 +96,9 @@ fn Font.draw_plan(
       left = across.margin(cell.width - line.width - mark_width)
       @draw_inside(edit target, text[line.start..line.end], cell, left, top, op)
       @draw_inside(edit target, mark, cell, left + line.width, top, op)
-      proof @lines_join(span(text, start, line.end), utf8_chars(mark))
-      prove lines[number] == span(text, start, line.end) + utf8_chars(mark)
-      prove left == across.spare_before(cell.width - @line_width(lines[number]))
+      proof @lines_join(codes_between(text, start, line.end), utf8_chars(mark))
+      prove lines[number] == codes_between(text, start, line.end) + utf8_chars(mark)
+      prove left == across.spec_margin(cell.width - @spec_width_of(lines[number]))
       prove is_drawn(
         before,
         target,
@@ -107,11 +107,11 @@ fn Font.draw_plan(
         (x, y) => @line_dot(lines[number], x - cell.x - left, y - cell.y - top),
       )
     } else {
-      line = @line_at(text, start, cell.width)
+      line = @wrapped_line(text, start, cell.width)
       left = across.margin(cell.width - line.width)
       @draw_inside(edit target, text[line.start..line.end], cell, left, top, op)
-      prove lines[number] == span(text, start, line.end)
-      prove left == across.spare_before(cell.width - @line_width(lines[number]))
+      prove lines[number] == codes_between(text, start, line.end)
+      prove left == across.spec_margin(cell.width - @spec_width_of(lines[number]))
       prove is_drawn(
         before,
         target,
@@ -133,12 +133,20 @@ fn Across.margin(self, spare: Int) -> Int {
   }
 }
 
+spec fn Across.spec_margin(self, spare: Int) -> Int {
+  if self == :left { 0 } else if self == :right { spare } else { spare.floor_div(2) }
+}
+
 fn Down.margin(self, spare: Int) -> Int {
   match self {
     :top => 0
     :middle => spare / 2
     :bottom => spare
   }
+}
+
+spec fn Down.spec_margin(self, spare: Int) -> Int {
+  if self == :top { 0 } else if self == :bottom { spare } else { spare.floor_div(2) }
 }
 
 // Draws a line this far from the cell's corner. It isn't clipped to the cell, since it fits.
@@ -169,7 +177,7 @@ pub fn Font.fit_in_cell(
     none => :not_shown
     some(needed) if @has_room(needed, cell.height, gap) => :whole
     some(_) if not @has_room(1, cell.height, gap) => :not_shown
-    some(_) => if @line_width(utf8_chars(mark)) <= cell.width { :shortened } else { :not_shown }
+    some(_) => if @spec_width_of(utf8_chars(mark)) <= cell.width { :shortened } else { :not_shown }
   }
 
   plan = @plan(text, cell, gap, mark) else return :not_shown

@@ -6,10 +6,10 @@ part of font
 // or none if that's outside the line.
 spec fn Font.line_dot(self, codes: [Int], x: Int, y: Int) -> Bool? {
   decreases codes.size
-  claim (result is not none) == (0 <= x < @line_width(codes) and 0 <= y < @height)
+  claim (result is not none) == (0 <= x < @spec_width_of(codes) and 0 <= y < @height)
 
   if codes.is_empty() { return none }
-  glyph = @glyph_of(codes[0])
+  glyph = @spec_glyph(codes[0])
   if x < glyph.width { glyph.dot(x, y) } else { @line_dot(codes[1..], x - glyph.width, y) }
 }
 

@@ -9,8 +9,8 @@ import ../raster/rect { Rect, Span }
 import ./alphabet { Alphabet, ascii_size, missing_number }
 import ./label { Labels, max_label_width }
 import ./paragraphs {
-  after_spaces, before_blanks, ends_paragraph, has_blank_at, is_blank, next_start,
-  paragraph_ends_at, skip_spaces, start_after, starts_word, trimmed_size, word_starts_at,
+  ends_paragraph, is_blank, next_start, skip_spaces, spec_ends_paragraph, spec_is_blank,
+  spec_next_start, spec_skip_spaces, spec_starts_word, spec_trimmed_size, starts_word, trimmed_size,
 }
 import ./stencil { Stencil, band_dot, draw_band, first_stop, max_stencil_height }
 import ./wide { is_wide }
@@ -45,9 +45,6 @@ pub type Font {
   claim @bands.is_empty() == not 0 < @height <= max_stencil_height
   claim (@labels is none) == (@bands.size != 1)
 
-// `glyph`, for claims.
-spec fn Font.glyph_of(self, code: Int) -> Bitmap { @glyphs[@alphabet.number(code)] }
-
 pub data WrongHeight { character: Char }
 
 WrongHeight is Shown {
@@ -65,7 +62,7 @@ pub fn Font.new(glyphs: Map<Char, Bitmap>, missing: Bitmap) -> Font fails WrongH
 
   claim if succeeds {
     result.height == missing.height and every character: Char {
-      result.glyph_of(Int(character)) == (glyphs.get(character) else missing)
+      result.spec_glyph(Int(character)) == (glyphs.get(character) else missing)
     }
   }
 
@@ -76,9 +73,12 @@ pub fn Font.new(glyphs: Map<Char, Bitmap>, missing: Bitmap) -> Font fails WrongH
   for character, glyph in glyphs {
     invariant numbered.size == alphabet.size and numbered[missing_number] == missing
     invariant every each in numbered { each.height == missing.height }
-    invariant every code in ascii_size..0x11_0000 { alphabet.number(code) >= missing_number }
+    invariant every code in ascii_size..0x11_0000 {
+      alphabet.spec_number_of(code) >= missing_number
+    }
+
     invariant every other: Char {
-      numbered[alphabet.number(Int(other))]
+      numbered[alphabet.spec_number_of(Int(other))]
         == if _rest.has(other) { missing } else { glyphs.get(other) else missing }
     }
 
@@ -128,7 +128,8 @@ pub fn Font.set_glyph(edit self, character: Char, take glyph: Bitmap) fails Wron
 
   claim if succeeds {
     @height == old @height and every code: Size {
-      @glyph_of(code) == if code == Int(character) { old glyph } else { (old self).glyph_of(code) }
+      @spec_glyph(code)
+        == if code == Int(character) { old glyph } else { (old self).spec_glyph(code) }
     }
   }
 
@@ -156,14 +157,16 @@ inline fn put<Item>(edit items: List<Item>, number: Size, take item: Item) {
 }
 
 pub fn Font.glyph(self, character: Char) -> read Bitmap {
-  claim result == @glyph_of(Int(character)), result.height == @height
+  claim result == @spec_glyph(Int(character)), result.height == @height
 
   @glyphs[@alphabet.number_of(Int(character))]
 }
 
+spec fn Font.spec_glyph(self, code: Int) -> Bitmap { @glyphs[@alphabet.spec_number_of(code)] }
+
 // Returns the font with each dot made a square of `factor` dots a side.
 pub fn Font.scaled(self, factor: Size) -> Font {
-  claim every code: Size { @glyph_of(code).scales_to(result.glyph_of(code), factor) }
+  claim every code: Size { @spec_glyph(code).scales_to(result.spec_glyph(code), factor) }
 
   font_of(@alphabet, @glyphs.map(glyph => glyph.scaled(factor)))
 }

@@ -50,7 +50,7 @@ pub spec fn Labels.agree_with(self, stencils: [Stencil], alphabet: Alphabet) -> 
   stencils.size == alphabet.size and every byte, glyph in @by_byte {
     if byte < first_lead_byte {
       code = if byte < 0x80 { byte } else { 0xc0 + byte - 0x80 }
-      glyph.is_copy_of(stencils[alphabet.number(code)])
+      glyph.is_copy_of(stencils[alphabet.spec_number_of(code)])
     } else if byte == latin_lead_byte {
       glyph.width == 0
     } else {
@@ -90,17 +90,17 @@ pub fn Labels.new(stencils: [Stencil], alphabet: Alphabet) -> Labels {
   }
 }
 
-pub spec fn Labels.width_of(self, bytes: [u8]) -> Int {
+pub spec fn Labels.total_width(self, bytes: [u8]) -> Int {
   decreases bytes.size
   claim result >= 0
 
-  if bytes.is_empty() { 0 } else { @by_byte[bytes[0]].width + @width_of(bytes[1..]) }
+  if bytes.is_empty() { 0 } else { @by_byte[bytes[0]].width + @total_width(bytes[1..]) }
 }
 
 // Returns a dot of the bytes' glyphs, laid edge to edge.
 pub spec fn Labels.is_lit(self, bytes: [u8], x: Int, y: Int) -> Bool {
   decreases bytes.size
-  claim if result { 0 <= x < @width_of(bytes) and 0 <= y < band_height }
+  claim if result { 0 <= x < @total_width(bytes) and 0 <= y < band_height }
 
   if bytes.is_empty() { return false }
   glyph = @by_byte[bytes[0]]
@@ -121,7 +121,7 @@ pub inline fn Labels.paint(
   require room > 0
   claim result or identical(target, old target)
   claim if result {
-    @width_of(text.bytes) <= max_label_width and every column: Int, row: Int {
+    @total_width(text.bytes) <= max_label_width and every column: Int, row: Int {
       is_painted = column < min(x + room, target.width) and @is_lit(text.bytes, column - x, row - y)
       target.is_lit(column, row) == ((old target).is_lit(column, row) or is_painted)
     }
@@ -135,7 +135,7 @@ pub inline fn Labels.paint(
 
   var band = Band.dark(), total: u64 = 0
   for at, byte in reverse text.bytes {
-    invariant total == @width_of(text.bytes[at..])
+    invariant total == @total_width(text.bytes[at..])
     invariant every column: Int, row: Int {
       band.is_lit(column, row) == (column < word_size and @is_lit(text.bytes[at..], column, row))
     }

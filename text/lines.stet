@@ -22,10 +22,10 @@ pub fn Font.line_count(self, text: Str, width: Int) -> Size? {
   while start < size {
     decreases text.size - start
     invariant count <= start, start == @line_start(text, width, count)
-    invariant every at in 0..start { not @is_too_wide(text, at, width) }
+    invariant every at in 0..start { not @overflows_at(text, at, width) }
 
-    line = @line_at(text, start, width)
-    proof @only_a_wide_character_stops_a_line(text, start, width)
+    line = @wrapped_line(text, start, width)
+    proof @only_an_overflow_stops_a_line(text, start, width)
     if line.end == start and not ends_paragraph(text, start) { return none }
     count += 1
     start = next_start(text, line.end)
@@ -35,21 +35,21 @@ pub fn Font.line_count(self, text: Str, width: Int) -> Size? {
 }
 
 spec fn Font.is_too_narrow(self, text: Str, width: Int) -> Bool {
-  width <= 0 and before_blanks(text, text.size) > 0
-    or any at in 0..text.size { @is_too_wide(text, at, width) }
+  width <= 0 and spec_trimmed_size(text, text.size) > 0
+    or any at in 0..text.size { @overflows_at(text, at, width) }
 }
 
 // True if a character that's wider than this starts at the byte, and isn't a blank.
-spec fn Font.is_too_wide(self, text: Str, at: Int, width: Int) -> Bool {
+spec fn Font.overflows_at(self, text: Str, at: Int, width: Int) -> Bool {
   0 <= at < text.size
     and text.is_boundary(at)
-    and not has_blank_at(text, at)
-    and @span_width(text, at, at + utf8_width(text[at])) > width
+    and not spec_is_blank(text, at)
+    and @width_between(text, at, at + utf8_width(text[at])) > width
 }
 
 // True if there's more than blanks left at the start of just this many lines.
 spec fn Font.has_lines(self, text: Str, width: Int, count: Int) -> Bool {
-  size = before_blanks(text, text.size)
+  size = spec_trimmed_size(text, text.size)
   @line_start(text, width, count) >= size
     and every number in 0..count { @line_start(text, width, number) < size }
 }
@@ -59,17 +59,18 @@ spec fn Font.line_start(self, text: Str, width: Int, number: Int) -> Int {
   decreases number
   claim 0 <= result <= text.size, text.is_boundary(result), text.get(result) != ' '
 
-  if number <= 0 { return after_spaces(text, 0) }
-  start_after(text, @line_end(text, @line_start(text, width, number - 1), width))
+  if number <= 0 { return spec_skip_spaces(text, 0) }
+  spec_next_start(text, @spec_wrapped_line_end(text, @line_start(text, width, number - 1), width))
 }
 
 // Returns the line that starts at this byte. It's empty if its paragraph is blank, or if its first
 // character is too wide.
-fn Font.line_at(self, text: Str, start: Size, width: Int) -> Line {
+fn Font.wrapped_line(self, text: Str, start: Size, width: Int) -> Line {
   proved require text.is_boundary(start)
   claim never panics
   claim terminates
-  claim @is_line(text, result, start, width), result.end == @line_end(text, start, width)
+  claim @is_line(text, result, start, width),
+    result.end == @spec_wrapped_line_end(text, start, width)
   claim if text.get(start) != ' ' { @keeps_a_minus_sign(text, start, result.end, width) } by {
     @only_a_narrow_cell_parts_a_sign(text, start, width)
   }
@@ -85,19 +86,23 @@ spec fn Font.keeps_a_minus_sign(self, text: Str, start: Int, end: Int, width: In
     and text.get(end - 2) is none | some(' ' | '\n')
     and text.get(end - 1) == '-'
     and text.get(end) is some('0'..='9')
-  not is_parted or @span_width(text, end - 1, end + 1) > width
+  not is_parted or @width_between(text, end - 1, end + 1) > width
 }
 
 // A line only splits a word if it can't end anywhere else.
-spec fn Font.line_end(self, text: Str, start: Int, width: Int) -> Int {
-  end = @last_end(text, start, width, :between_words, text.size)
-  if end > start { end } else { @last_end(text, start, width, :anywhere, text.size) }
+spec fn Font.spec_wrapped_line_end(self, text: Str, start: Int, width: Int) -> Int {
+  end = @spec_longest_line_end(text, start, width, :between_words, text.size)
+  if end > start {
+    end
+  } else {
+    @spec_longest_line_end(text, start, width, :anywhere, text.size)
+  }
 }
 
 spec fn Font.is_line(self, text: Str, line: Line, start: Int, width: Int) -> Bool {
   line.start == start <= line.end
     and text.is_boundary(line.end)
-    and line.width == @span_width(text, start, line.end)
+    and line.width == @width_between(text, start, line.end)
     and 0 <= line.width <= max(width, 0)
 }
 
@@ -109,22 +114,22 @@ inline fn Font.longest_line(self, text: Str, start: Size, width: Int, cut: Cut) 
   claim never panics
   claim terminates
   claim @is_line(text, result, start, width)
-  claim result.end == @last_end(text, start, width, cut, text.size)
+  claim result.end == @spec_longest_line_end(text, start, width, cut, text.size)
 
   var line = Line { start, end: start, width: 0 }, at = start, used = 0
   while not ends_paragraph(text, at) {
     decreases text.size - at
     invariant start <= line.end <= at, text.is_boundary(at), @is_line(text, line, start, width)
-    invariant used == @span_width(text, start, at), 0 <= used <= max(width, 0)
-    invariant every before in start..at { not paragraph_ends_at(text, before) }
+    invariant used == @width_between(text, start, at), 0 <= used <= max(width, 0)
+    invariant every before in start..at { not spec_ends_paragraph(text, before) }
     invariant line.end == start or @may_end(text, start, line.end, width, cut)
     invariant every end in line.end + 1..=at { not @may_end(text, start, end, width, cut) }
 
-    proof @span_takes_a_character(text, start, at)
+    proof @a_character_adds_its_width(text, start, at)
     (number, next) = @alphabet.read(text, at)
     if @glyphs[number].width > width - used { break }
     used += @glyphs[number].width
-    if text[at] != ' ' and cut.can_follow(text, at, next) {
+    if text[at] != ' ' and cut.is_allowed(text, at, next) {
       line = Line { start, end: next, width: used }
     }
 
@@ -135,7 +140,7 @@ inline fn Font.longest_line(self, text: Str, start: Size, width: Int, cut: Cut) 
 }
 
 // True if a line may be cut after the character at `at..next`.
-inline fn Cut.can_follow(self, text: Str, at: Size, next: Size) -> Bool {
+inline fn Cut.is_allowed(self, text: Str, at: Size, next: Size) -> Bool {
   require at < text.size
 
   match self {
@@ -146,43 +151,51 @@ inline fn Cut.can_follow(self, text: Str, at: Size, next: Size) -> Bool {
 }
 
 // Returns the last byte up to the limit at which a line may end, or its start if there's none.
-spec fn Font.last_end(self, text: Str, start: Int, width: Int, cut: Cut, limit: Int) -> Int {
+spec fn Font.spec_longest_line_end(
+  self,
+  text: Str,
+  start: Int,
+  width: Int,
+  cut: Cut,
+  limit: Int,
+) -> Int {
   decreases limit - start
   claim result == start or result <= limit and @may_end(text, start, result, width, cut)
   claim every end in result + 1..=limit { not @may_end(text, start, end, width, cut) }
 
   if limit <= start { return start }
   if @may_end(text, start, limit, width, cut) { return limit }
-  @last_end(text, start, width, cut, limit - 1)
+  @spec_longest_line_end(text, start, width, cut, limit - 1)
 }
 
 spec fn Font.may_end(self, text: Str, start: Int, end: Int, width: Int, cut: Cut) -> Bool {
   0 <= start < end
     and text.is_boundary(end)
-    and @span_width(text, start, end) <= width
+    and @width_between(text, start, end) <= width
     and text[end - 1] != ' '
-    and cut.is_allowed(text, end)
-    and every at in start..end { not paragraph_ends_at(text, at) }
+    and cut.spec_is_allowed(text, end)
+    and every at in start..end { not spec_ends_paragraph(text, at) }
 }
 
-spec fn Cut.is_allowed(self, text: Str, end: Int) -> Bool {
+spec fn Cut.spec_is_allowed(self, text: Str, end: Int) -> Bool {
   (before, after) = (text.get(end - 1), text.get(end))
   match self {
-    :between_words => before == '-' and not word_starts_at(text, end - 1) or has_blank_at(text, end)
+    :between_words =>
+      before == '-' and not spec_starts_word(text, end - 1) or spec_is_blank(text, end)
     :outside_numbers => before is not some('0'..='9') or after is not some('0'..='9')
     :anywhere => true
   }
 }
 
 // The characters in some of a text's bytes.
-spec fn span(text: Str, start: Int, end: Int) -> [Int] {
+spec fn codes_between(text: Str, start: Int, end: Int) -> [Int] {
   if 0 <= start <= end <= text.size { utf8_chars(text.bytes[start..end]) } else { [] }
 }
 
-spec fn Font.span_width(self, text: Str, start: Int, end: Int) -> Int {
+spec fn Font.width_between(self, text: Str, start: Int, end: Int) -> Int {
   opaque
 
   claim result >= 0
 
-  @line_width(span(text, start, end))
+  @spec_width_of(codes_between(text, start, end))
 }

@@ -74,7 +74,7 @@ pub spec fn band_dot(
   decreases codes.size
 
   if codes.is_empty() or x < 0 { return none }
-  stencil = stencils[alphabet.number(codes[0])]
+  stencil = stencils[alphabet.spec_number_of(codes[0])]
   if stencil.is_stop() { return none }
   if x < stencil.width { return stencil.is_lit(x, y) }
   band_dot(stencils, alphabet, codes[1..], x - stencil.width, y)
@@ -94,7 +94,7 @@ pub spec fn first_stop(
   claim min(x, right) <= result <= right
 
   if codes.is_empty() or x >= right { return right }
-  stencil = stencils[alphabet.number(codes[0])]
+  stencil = stencils[alphabet.spec_number_of(codes[0])]
   if stencil.is_stop() {
     x
   } else {

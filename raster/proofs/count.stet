@@ -27,8 +27,8 @@ proof fn Bitmap.strip_adds_to_count(self, strip: Int, rows: Int) {
   decreases rows
 
   (edge, start) = (strip * word_size, strip * @height)
-  claim @lit_dots(edge + word_size, rows)
-    == @lit_dots(edge, rows) + ones_in(@words[start..start + rows])
+  claim @spec_count_lit(edge + word_size, rows)
+    == @spec_count_lit(edge, rows) + ones_in(@words[start..start + rows])
 
   if rows > 0 {
     word = @words[start + rows - 1]
@@ -41,7 +41,7 @@ proof fn Bitmap.strip_adds_to_count(self, strip: Int, rows: Int) {
 proof fn Bitmap.strips_add_up(self, strips: Int) {
   require strips >= 0, 0 <= strips * @height <= @words.size
   decreases strips
-  claim @lit_dots(strips * word_size, @height) == ones_in(@words[..strips * @height])
+  claim @spec_count_lit(strips * word_size, @height) == ones_in(@words[..strips * @height])
 
   if strips > 0 {
     @strips_add_up(strips - 1)
@@ -50,7 +50,7 @@ proof fn Bitmap.strips_add_up(self, strips: Int) {
 }
 
 proof fn Bitmap.ones_are_lit_dots(self) {
-  claim ones_in(@words) == @lit_dots(@width, @height)
+  claim ones_in(@words) == @spec_count_lit(@width, @height)
 
   @strips_add_up(strip_count(@width))
   prove every y in 0..@height {

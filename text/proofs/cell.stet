@@ -6,7 +6,8 @@ part of font
 spec fn Font.is_sound(self, plan: Plan, cell: Rect, gap: Int, mark: Str) -> Bool {
   @has_room(plan.line_count, cell.height, gap)
     and (plan.line_count == 0 or cell.width > 0)
-    and (plan.mark_width is not some(width) or width == @line_width(utf8_chars(mark)) <= cell.width)
+    and (plan.mark_width is not some(width)
+      or width == @spec_width_of(utf8_chars(mark)) <= cell.width)
 }
 
 spec fn Font.has_drawn_cell(
@@ -23,7 +24,7 @@ spec fn Font.has_drawn_cell(
   op: Op,
 ) -> Bool {
   lines = @shown_lines(text, cell.width, plan, mark)
-  above = down.spare_before(cell.height - @block_height(plan.line_count, gap))
+  above = down.spec_margin(cell.height - @block_height(plan.line_count, gap))
   is_drawn(before, after, before.bounds(), op, (x, y) => {
     @block_dot(lines, plan.line_count, cell.width, across, gap, x - cell.x, y - cell.y - above)
   })
@@ -64,11 +65,17 @@ spec fn Font.first_lines(
 spec fn Font.shown_line(self, text: Str, width: Int, plan: Plan, mark: Str, number: Int) -> [Int] {
   start = @line_start(text, width, number)
   if number < plan.line_count - 1 or plan.mark_width is none {
-    return span(text, start, @line_end(text, start, width))
+    return codes_between(text, start, @spec_wrapped_line_end(text, start, width))
   }
 
-  end = @last_end(text, start, width - @line_width(utf8_chars(mark)), :outside_numbers, text.size)
-  span(text, start, end) + utf8_chars(mark)
+  end = @spec_longest_line_end(
+    text,
+    start,
+    width - @spec_width_of(utf8_chars(mark)),
+    :outside_numbers,
+    text.size,
+  )
+  codes_between(text, start, end) + utf8_chars(mark)
 }
 
 // True if the last line is a piece of the text and then the mark, and that piece doesn't stop at a
@@ -78,7 +85,7 @@ spec fn Font.cuts_no_number(self, text: Str, width: Int, plan: Plan, mark: Str) 
   last = @shown_lines(text, width, plan, mark).last() else return false
   any end in start..=text.size {
     text.is_boundary(end)
-      and last == span(text, start, end) + utf8_chars(mark)
+      and last == codes_between(text, start, end) + utf8_chars(mark)
       and (end == start or not every at in end - 1..=end { text.get(at) is some('0'..='9') })
   }
 }
@@ -99,28 +106,20 @@ spec fn Font.block_dot(
 
   if count <= 0 { return none }
   last = lines.get(count - 1) else return none
-  left = across.spare_before(width - @line_width(last))
+  left = across.spec_margin(width - @spec_width_of(last))
   @line_dot(last, x - left, y - (count - 1) * (@height + gap))
     else @block_dot(lines, count - 1, width, across, gap, x, y)
 }
 
-spec fn Across.spare_before(self, spare: Int) -> Int {
-  if self == :left { 0 } else if self == :right { spare } else { spare.floor_div(2) }
-}
-
-spec fn Down.spare_before(self, spare: Int) -> Int {
-  if self == :top { 0 } else if self == :bottom { spare } else { spare.floor_div(2) }
-}
-
 proof fn Font.lines_join(self, first: [Int], second: [Int]) {
   decreases first.size
-  claim @line_width(first + second) == @line_width(first) + @line_width(second)
+  claim @spec_width_of(first + second) == @spec_width_of(first) + @spec_width_of(second)
   claim every x: Int, y: Int {
     @line_dot(first + second, x, y)
-      == if x < @line_width(first) {
+      == if x < @spec_width_of(first) {
         @line_dot(first, x, y)
       } else {
-        @line_dot(second, x - @line_width(first), y)
+        @line_dot(second, x - @spec_width_of(first), y)
       }
   }
 
@@ -143,7 +142,7 @@ proof fn Font.block_is_in_the_cell(
   require @is_sound(plan, cell, gap, mark), gap >= 0
 
   lines = @shown_lines(text, cell.width, plan, mark)
-  above = down.spare_before(cell.height - @block_height(plan.line_count, gap))
+  above = down.spec_margin(cell.height - @block_height(plan.line_count, gap))
   claim every x: Int, y: Int {
     cell.covers(x, y)
       or @block_dot(lines, plan.line_count, cell.width, across, gap, x - cell.x, y - cell.y - above)
@@ -197,15 +196,15 @@ proof fn Font.shown_line_fits(
   number: Int,
 ) {
   require @is_sound(plan, cell, gap, mark), 0 <= number < plan.line_count
-  claim @line_width(@shown_line(text, cell.width, plan, mark, number)) <= cell.width
+  claim @spec_width_of(@shown_line(text, cell.width, plan, mark, number)) <= cell.width
 
   start = @line_start(text, cell.width, number)
-  end = @last_end(
+  end = @spec_longest_line_end(
     text,
     start,
-    cell.width - @line_width(utf8_chars(mark)),
+    cell.width - @spec_width_of(utf8_chars(mark)),
     :outside_numbers,
     text.size,
   )
-  @widths_add_up(span(text, start, end), utf8_chars(mark))
+  @widths_add_up(codes_between(text, start, end), utf8_chars(mark))
 }

@@ -59,7 +59,7 @@ proof fn Font.band_has_the_dot(
   }
 
   if not codes.is_empty() {
-    number = @alphabet.number(codes[0])
+    number = @alphabet.spec_number_of(codes[0])
     unfold @bands[band][number].shows(@glyphs[number], band * band_height)
     @band_has_the_dot(band, codes[1..], start + @glyphs[number].width, right, x, y)
   }
@@ -72,7 +72,7 @@ proof fn Font.bands_stop_together(self, band: Int, codes: [Int], x: Int, right: 
     == first_stop(@bands[0], @alphabet, codes, x, right)
 
   if not codes.is_empty() {
-    number = @alphabet.number(codes[0])
+    number = @alphabet.spec_number_of(codes[0])
     @bands_stop_together(band, codes[1..], x + @glyphs[number].width, right)
   }
 }
@@ -104,13 +104,13 @@ proof fn Font.band_is_part_of_line(
 proof fn Font.label_is_the_line(self, text: [u8], x: Int, y: Int) {
   require is_utf8(text)
   claim every column: Int, row: Int {
-    if @labels is some(labels) and labels.width_of(text) <= max_label_width {
+    if @labels is some(labels) and labels.total_width(text) <= max_label_width {
       labels.is_lit(text, column - x, row - y)
         == (@line_dot(utf8_chars(text), column - x, row - y) == true)
     }
   } by {
     if @labels is some(labels)
-        and labels.width_of(text) <= max_label_width
+        and labels.total_width(text) <= max_label_width
         and 0 <= row - y < band_height {
       labels.bytes_have_the_dot(@bands[0], @alphabet, text, column - x, row - y)
       labels.has_no_stop(@bands[0], @alphabet, text, x, column + 1)

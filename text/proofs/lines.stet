@@ -4,25 +4,26 @@ part of font
 
 proof fn Font.widths_add_up(self, first: [Int], second: [Int]) {
   decreases first.size
-  claim @line_width(first + second) == @line_width(first) + @line_width(second)
+  claim @spec_width_of(first + second) == @spec_width_of(first) + @spec_width_of(second)
 
   if not first.is_empty() { @widths_add_up(first[1..], second) }
 }
 
-proof fn spans_join(text: Str, start: Int, middle: Int, end: Int) {
+proof fn pieces_join(text: Str, start: Int, middle: Int, end: Int) {
   require start <= middle <= end <= text.size, text.is_boundary(start), text.is_boundary(middle)
-  claim span(text, start, end) == span(text, start, middle) + span(text, middle, end)
+  claim codes_between(text, start, end)
+    == codes_between(text, start, middle) + codes_between(text, middle, end)
 
   prove text.bytes[start..end] == text.bytes[start..middle] + text.bytes[middle..end]
 }
 
-proof fn Font.spans_add_up(self, text: Str, start: Int, middle: Int, end: Int) {
+proof fn Font.pieces_add_up(self, text: Str, start: Int, middle: Int, end: Int) {
   require start <= middle <= end <= text.size, text.is_boundary(start), text.is_boundary(middle)
-  claim @span_width(text, start, end)
-    == @span_width(text, start, middle) + @span_width(text, middle, end)
+  claim @width_between(text, start, end)
+    == @width_between(text, start, middle) + @width_between(text, middle, end)
 
-  spans_join(text, start, middle, end)
-  @widths_add_up(span(text, start, middle), span(text, middle, end))
+  pieces_join(text, start, middle, end)
+  @widths_add_up(codes_between(text, start, middle), codes_between(text, middle, end))
 }
 
 proof fn character_at(text: Str, at: Int) {
@@ -31,53 +32,54 @@ proof fn character_at(text: Str, at: Int) {
   next = at + utf8_width(text[at])
   claim is_utf8(text.bytes[at..]), utf8_whole(text.bytes, at), text.is_boundary(next)
   claim every inside in at + 1..next { 128 <= text[inside] < 192 }
-  claim span(text, at, next) == [utf8_point(text.bytes, at)]
+  claim codes_between(text, at, next) == [utf8_point(text.bytes, at)]
 }
 
-proof fn Font.span_takes_a_character(self, text: Str, start: Int, at: Int) {
+proof fn Font.a_character_adds_its_width(self, text: Str, start: Int, at: Int) {
   require start <= at < text.size, text.is_boundary(start), text.is_boundary(at)
 
   next = at + utf8_width(text[at])
   claim is_utf8(text.bytes[at..]), utf8_whole(text.bytes, at), text.is_boundary(next)
   claim every inside in at + 1..next { 128 <= text[inside] < 192 }
-  claim @span_width(text, at, next) == @glyph_of(utf8_point(text.bytes, at)).width
-  claim @span_width(text, start, next) == @span_width(text, start, at) + @span_width(text, at, next)
+  claim @width_between(text, at, next) == @spec_glyph(utf8_point(text.bytes, at)).width
+  claim @width_between(text, start, next)
+    == @width_between(text, start, at) + @width_between(text, at, next)
   claim every end in next..=text.size {
-    @span_width(text, start, end) >= @span_width(text, start, next)
+    @width_between(text, start, end) >= @width_between(text, start, next)
   } by {
-    @spans_add_up(text, start, next, end)
+    @pieces_add_up(text, start, next, end)
   }
 }
 
-proof fn Font.only_a_wide_character_stops_a_line(self, text: Str, start: Int, width: Int) {
+proof fn Font.only_an_overflow_stops_a_line(self, text: Str, start: Int, width: Int) {
   require start < text.size, text.is_boundary(start), text[start] != ' '
 
-  end = @line_end(text, start, width)
+  end = @spec_wrapped_line_end(text, start, width)
   claim if end == start {
-    paragraph_ends_at(text, start) or @is_too_wide(text, start, width)
+    spec_ends_paragraph(text, start) or @overflows_at(text, start, width)
   } by {
     character_at(text, start)
   }
 
-  claim every at in start..end { not @is_too_wide(text, at, width) } by {
-    if text.is_boundary(at) { @span_takes_a_character(text, start, at) }
+  claim every at in start..end { not @overflows_at(text, at, width) } by {
+    if text.is_boundary(at) { @a_character_adds_its_width(text, start, at) }
   }
 }
 
 proof fn Font.only_a_narrow_cell_parts_a_sign(self, text: Str, start: Int, width: Int) {
   require text.is_boundary(start), text.get(start) != ' '
-  claim @keeps_a_minus_sign(text, start, @line_end(text, start, width), width)
+  claim @keeps_a_minus_sign(text, start, @spec_wrapped_line_end(text, start, width), width)
 
-  sign = @line_end(text, start, width) - 1
+  sign = @spec_wrapped_line_end(text, start, width) - 1
   if sign >= start
-      and word_starts_at(text, sign)
+      and spec_starts_word(text, sign)
       and text[sign] == '-'
       and text.get(sign + 1) is some('0'..='9') {
     // The word was split, so it's first in its line, or the line could have ended before it.
-    prove @last_end(text, start, width, :between_words, text.size) == start
+    prove @spec_longest_line_end(text, start, width, :between_words, text.size) == start
     if sign > start {
-      end = before_blanks(text, sign)
-      @spans_add_up(text, start, end, sign + 1)
+      end = spec_trimmed_size(text, sign)
+      @pieces_add_up(text, start, end, sign + 1)
     }
   }
 }

@@ -19,12 +19,14 @@ spec fn without_spaces(lines: [[Int]]) -> [Int] {
   first.filter(code => code != ' ') + without_spaces(lines[1..])
 }
 
-spec fn kept_from(text: Str, at: Int) -> [Int] { without_blanks(span(text, at, text.size)) }
+spec fn kept_from(text: Str, at: Int) -> [Int] {
+  without_blanks(codes_between(text, at, text.size))
+}
 
 proof fn blanks_are_dropped(text: Str, start: Int, end: Int) {
   require start <= end <= text.size,
     text.is_boundary(start),
-    every at in start..end { has_blank_at(text, at) }
+    every at in start..end { spec_is_blank(text, at) }
   decreases end - start
   claim kept_from(text, start) == kept_from(text, end)
 
@@ -33,10 +35,10 @@ proof fn blanks_are_dropped(text: Str, start: Int, end: Int) {
 
 proof fn a_line_is_kept(text: Str, start: Int, end: Int) {
   require start <= end, text.is_boundary(start), text.is_boundary(end)
-  require every at in start..end { not paragraph_ends_at(text, at) }
+  require every at in start..end { not spec_ends_paragraph(text, at) }
   decreases end - start
   claim kept_from(text, start)
-    == span(text, start, end).filter(code => code != ' ') + kept_from(text, end)
+    == codes_between(text, start, end).filter(code => code != ' ') + kept_from(text, end)
 
   if start < end {
     next = start + utf8_width(text[start])
@@ -58,7 +60,7 @@ proof fn Font.the_rest_is_kept(self, text: Str, width: Int, plan: Plan, mark: St
   if number == plan.line_count {
     blanks_are_dropped(text, start, text.size)
   } else {
-    end = @line_end(text, start, width)
+    end = @spec_wrapped_line_end(text, start, width)
     a_line_is_kept(text, start, end)
     blanks_are_dropped(text, end, @line_start(text, width, number + 1))
     @the_rest_is_kept(text, width, plan, mark, number + 1)
