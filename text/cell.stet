@@ -89,38 +89,32 @@ fn Font.draw_plan(
       @block_dot(lines, number, cell.width, across, gap, x - cell.x, y - cell.y - above)
     })
 
+    is_last = number == plan.line_count - 1
+    mark_width = if is_last { plan.mark_width } else { none }
+    room = cell.width - (mark_width else 0)
+    line = if mark_width is none {
+      @wrapped_line(text, start, room)
+    } else {
+      @longest_line(text, start, room, :outside_numbers)
+    }
+
+    left = across.margin(room - line.width)
     top = above + number * @height + number * gap
     spec before = target
-    if number == plan.line_count - 1 and plan.mark_width is some(mark_width) {
-      line = @longest_line(text, start, cell.width - mark_width, :outside_numbers)
-      left = across.margin(cell.width - line.width - mark_width)
-      @draw_inside(edit target, text[line.start..line.end], cell, left, top, op)
+    @draw_inside(edit target, text[line.start..line.end], cell, left, top, op)
+    if mark_width is not none {
       @draw_inside(edit target, mark, cell, left + line.width, top, op)
-      proof @lines_join(codes_between(text, start, line.end), utf8_chars(mark))
-      prove lines[number] == codes_between(text, start, line.end) + utf8_chars(mark)
-      prove left == across.spec_margin(cell.width - @spec_width_of(lines[number]))
-      prove is_drawn(
-        before,
-        target,
-        target.bounds(),
-        op,
-        (x, y) => @line_dot(lines[number], x - cell.x - left, y - cell.y - top),
-      )
-    } else {
-      line = @wrapped_line(text, start, cell.width)
-      left = across.margin(cell.width - line.width)
-      @draw_inside(edit target, text[line.start..line.end], cell, left, top, op)
-      prove lines[number] == codes_between(text, start, line.end)
-      prove left == across.spec_margin(cell.width - @spec_width_of(lines[number]))
-      prove is_drawn(
-        before,
-        target,
-        target.bounds(),
-        op,
-        (x, y) => @line_dot(lines[number], x - cell.x - left, y - cell.y - top),
-      )
-      start = next_start(text, line.end)
     }
+
+    if not is_last { start = next_start(text, line.end) }
+
+    spec piece = codes_between(text, line.start, line.end)
+    proof @lines_join(piece, utf8_chars(mark))
+    prove lines[number] == if mark_width is none { piece } else { piece + utf8_chars(mark) }
+    prove left == across.spec_margin(cell.width - @spec_width_of(lines[number]))
+    prove is_drawn(before, target, target.bounds(), op, (x, y) => {
+      @line_dot(lines[number], x - cell.x - left, y - cell.y - top)
+    })
   }
 }
 
