@@ -109,14 +109,7 @@ pub fn a_letter_is_its_glyph(
 ) -> Bool {
   claim result
 
-  var text = ""
-  text.push_char(character)
-  proof utf8_one(Int(character))
-  var written = copy before, drawn = copy before
-  font.draw(edit written, text, x, y, op)
-  drawn.draw(font.glyph(character), x, y, op)
-  proof same_dots_are_equal(written, drawn)
-  written == drawn
+  is_written_as(before, font, character, font.glyph(character), (x, y), op)
 }
 
 // A character is drawn as the bitmap that it was given. Any other is drawn as before, whether or
@@ -135,13 +128,32 @@ pub fn a_new_glyph_shows_only_in_its_character(
   var after = copy before
   _ = after.set_glyph(given, bitmap) catch _ {}
   is_new = character == given and bitmap.height == before.height
+  is_written_as(
+    board,
+    after,
+    character,
+    if is_new { bitmap } else { before.glyph(character) },
+    at,
+    op,
+  )
+}
+
+// Whether a text of just this character gives the same picture as drawing the bitmap.
+inline fn is_written_as(
+  board: Bitmap,
+  font: Font,
+  character: Char,
+  bitmap: Bitmap,
+  at: (Int, Int),
+  op: Op,
+) -> Bool {
   var text = ""
   text.push_char(character)
   proof utf8_one(Int(character))
   var written = copy board, drawn = copy board
-  after.draw(edit written, text, at.0, at.1, op)
-  drawn.draw(if is_new { bitmap } else { before.glyph(character) }, at.0, at.1, op)
-  proof same_dots_are_equal(written, drawn)
+  font.draw(edit written, text, at.0, at.1, op)
+  drawn.draw(bitmap, at.0, at.1, op)
+  proof if bitmap == font.glyph(character) { same_dots_are_equal(written, drawn) }
   written == drawn
 }
 

@@ -1,5 +1,7 @@
 // Numbers a font's characters, so that their glyphs can be kept in plain lists.
 
+import ./proofs/utf8 { character_at }
+
 pub const ascii_size = 128
 
 // An ASCII character's number is its code. The next number stands for every character that the font
@@ -97,7 +99,7 @@ pub inline fn Alphabet.read(self, text: [u8], at: Size) -> (Size, Size) {
       and utf8_chars(text[result.1..]) == codes[1..]
   }
 
-  proof if is_utf8(text[at..]) { first_character(text, at) }
+  proof if is_utf8(text[at..]) { character_at(text, at) }
   lead = Int(text[at])
   if lead < ascii_size { return (lead, at + 1) }
   if 0xc2 <= lead < 0xe0 and at + 1 < text.size {
@@ -106,12 +108,4 @@ pub inline fn Alphabet.read(self, text: [u8], at: Size) -> (Size, Size) {
 
   (character, size) = text.decode_char(at) else return (missing_number, at + 1)
   (@number_of(Int(character)), at + size)
-}
-
-pub proof fn first_character(text: [u8], at: Int) {
-  require 0 <= at < text.size, is_utf8(text[at..])
-
-  next = at + utf8_width(text[at])
-  claim utf8_whole(text, at), next <= text.size, is_utf8(text[next..])
-  claim utf8_chars(text[at..]) == [utf8_point(text, at)] + utf8_chars(text[next..])
 }

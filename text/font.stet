@@ -12,6 +12,7 @@ import ./paragraphs {
   ends_paragraph, is_blank, next_start, skip_spaces, spec_ends_paragraph, spec_is_blank,
   spec_next_start, spec_skip_spaces, spec_starts_word, spec_trimmed_size, starts_word, trimmed_size,
 }
+import ./proofs/utf8 { character_at }
 import ./stencil { Stencil, band_dot, draw_band, first_stop, max_stencil_height }
 import ./wide { is_wide }
 

@@ -125,6 +125,7 @@ inline fn Font.longest_line(self, text: Str, start: Size, width: Int, cut: Cut) 
     invariant line.end == start or @may_end(text, start, line.end, width, cut)
     invariant every end in line.end + 1..=at { not @may_end(text, start, end, width, cut) }
 
+    proof character_at(text, at)
     proof @a_character_adds_its_width(text, start, at)
     (number, next) = @alphabet.read(text, at)
     if @glyphs[number].width > width - used { break }

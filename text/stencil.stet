@@ -5,7 +5,8 @@ import ../raster/bitmap { Band, Bitmap, band_height, is_drawn }
 import ../raster/op { Op, bit }
 import ../raster/rect { Rect, Span }
 import ../raster/strip { bits_below, word_size }
-import ./alphabet { Alphabet, ascii_size, first_character }
+import ./alphabet { Alphabet, ascii_size }
+import ./proofs/utf8 { character_at }
 import ./wide { is_wide, max_narrow_width, stencil_stop_width }
 
 // A higher glyph has so many dots that a blit of its own costs little more, and needs no memory.
@@ -157,7 +158,7 @@ pub inline fn draw_band(
       }
     }
 
-    proof first_character(text, at)
+    proof character_at(text, at)
     var number = Int(text[at])
     if number < ascii_size { at += 1 } else { (number, at) = alphabet.read(text, at) }
 

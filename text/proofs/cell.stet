@@ -111,24 +111,6 @@ spec fn Font.block_dot(
     else @block_dot(lines, count - 1, width, across, gap, x, y)
 }
 
-proof fn Font.lines_join(self, first: [Int], second: [Int]) {
-  decreases first.size
-  claim @spec_width_of(first + second) == @spec_width_of(first) + @spec_width_of(second)
-  claim every x: Int, y: Int {
-    @line_dot(first + second, x, y)
-      == if x < @spec_width_of(first) {
-        @line_dot(first, x, y)
-      } else {
-        @line_dot(second, x - @spec_width_of(first), y)
-      }
-  }
-
-  if not first.is_empty() {
-    prove (first + second)[1..] == first[1..] + second
-    @lines_join(first[1..], second)
-  }
-}
-
 proof fn Font.block_is_in_the_cell(
   self,
   text: Str,
@@ -206,5 +188,5 @@ proof fn Font.shown_line_fits(
     :outside_numbers,
     text.size,
   )
-  @widths_add_up(codes_between(text, start, end), utf8_chars(mark))
+  @lines_join(codes_between(text, start, end), utf8_chars(mark))
 }

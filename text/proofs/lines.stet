@@ -1,12 +1,23 @@
-// Why the width of a line is the sum of its parts.
+// Why a line is the sum of its parts, and where it can end.
 
 part of font
 
-proof fn Font.widths_add_up(self, first: [Int], second: [Int]) {
+proof fn Font.lines_join(self, first: [Int], second: [Int]) {
   decreases first.size
   claim @spec_width_of(first + second) == @spec_width_of(first) + @spec_width_of(second)
+  claim every x: Int, y: Int {
+    @line_dot(first + second, x, y)
+      == if x < @spec_width_of(first) {
+        @line_dot(first, x, y)
+      } else {
+        @line_dot(second, x - @spec_width_of(first), y)
+      }
+  }
 
-  if not first.is_empty() { @widths_add_up(first[1..], second) }
+  if not first.is_empty() {
+    prove (first + second)[1..] == first[1..] + second
+    @lines_join(first[1..], second)
+  }
 }
 
 proof fn pieces_join(text: Str, start: Int, middle: Int, end: Int) {
@@ -23,24 +34,13 @@ proof fn Font.pieces_add_up(self, text: Str, start: Int, middle: Int, end: Int) 
     == @width_between(text, start, middle) + @width_between(text, middle, end)
 
   pieces_join(text, start, middle, end)
-  @widths_add_up(codes_between(text, start, middle), codes_between(text, middle, end))
-}
-
-proof fn character_at(text: Str, at: Int) {
-  require at < text.size, text.is_boundary(at)
-
-  next = at + utf8_width(text[at])
-  claim is_utf8(text.bytes[at..]), utf8_whole(text.bytes, at), text.is_boundary(next)
-  claim every inside in at + 1..next { 128 <= text[inside] < 192 }
-  claim codes_between(text, at, next) == [utf8_point(text.bytes, at)]
+  @lines_join(codes_between(text, start, middle), codes_between(text, middle, end))
 }
 
 proof fn Font.a_character_adds_its_width(self, text: Str, start: Int, at: Int) {
   require start <= at < text.size, text.is_boundary(start), text.is_boundary(at)
 
   next = at + utf8_width(text[at])
-  claim is_utf8(text.bytes[at..]), utf8_whole(text.bytes, at), text.is_boundary(next)
-  claim every inside in at + 1..next { 128 <= text[inside] < 192 }
   claim @width_between(text, at, next) == @spec_glyph(utf8_point(text.bytes, at)).width
   claim @width_between(text, start, next)
     == @width_between(text, start, at) + @width_between(text, at, next)
@@ -49,6 +49,8 @@ proof fn Font.a_character_adds_its_width(self, text: Str, start: Int, at: Int) {
   } by {
     @pieces_add_up(text, start, next, end)
   }
+
+  character_at(text, at)
 }
 
 proof fn Font.only_an_overflow_stops_a_line(self, text: Str, start: Int, width: Int) {
