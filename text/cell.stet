@@ -89,32 +89,48 @@ fn Font.draw_plan(
       @block_dot(lines, number, cell.width, across, gap, x - cell.x, y - cell.y - above)
     })
 
-    is_last = number == plan.line_count - 1
-    mark_width = if is_last { plan.mark_width } else { none }
-    room = cell.width - (mark_width else 0)
-    line = if mark_width is none {
-      @wrapped_line(text, start, room)
-    } else {
-      @longest_line(text, start, room, :outside_numbers)
-    }
-
-    left = across.margin(room - line.width)
     top = above + number * @height + number * gap
-    spec before = target
-    @draw_inside(edit target, text[line.start..line.end], cell, left, top, op)
-    if mark_width is not none {
-      @draw_inside(edit target, mark, cell, left + line.width, top, op)
+    if number == plan.line_count - 1 and plan.mark_width is some(mark_width) {
+      line = @longest_line(text, start, cell.width - mark_width, :outside_numbers)
+      @place_line(edit target, text, line, mark, mark_width, cell, across, top, op)
+    } else {
+      line = @wrapped_line(text, start, cell.width)
+      @place_line(edit target, text, line, "", 0, cell, across, top, op)
+      start = next_start(text, line.end)
     }
+  }
+}
 
-    if not is_last { start = next_start(text, line.end) }
+// Places a line and its mark across the cell as one, and draws them this far below its top.
+inline fn Font.place_line(
+  self,
+  edit target: Bitmap,
+  text: Str,
+  line: Line,
+  mark: Str,
+  mark_width: Int,
+  cell: Rect,
+  across: Across,
+  top: Int,
+  op: Op,
+) {
+  proved require top >= 0, mark_width == @spec_width_of(utf8_chars(mark)) <= cell.width
+  proved require text.is_boundary(line.start),
+    @is_line(text, line, line.start, cell.width - mark_width)
+  spec codes = codes_between(text, line.start, line.end) + utf8_chars(mark)
+  spec margin = across.spec_margin(cell.width - @spec_width_of(codes))
+  claim never panics
+  claim terminates
+  claim is_drawn(old target, target, target.bounds(), op, (x, y) => {
+    @line_dot(codes, x - cell.x - margin, y - cell.y - top)
+  })
 
-    spec piece = codes_between(text, line.start, line.end)
-    proof @lines_join(piece, utf8_chars(mark))
-    prove lines[number] == if mark_width is none { piece } else { piece + utf8_chars(mark) }
-    prove left == across.spec_margin(cell.width - @spec_width_of(lines[number]))
-    prove is_drawn(before, target, target.bounds(), op, (x, y) => {
-      @line_dot(lines[number], x - cell.x - left, y - cell.y - top)
-    })
+  proof @lines_join(codes_between(text, line.start, line.end), utf8_chars(mark))
+  left = across.margin(cell.width - line.width - mark_width)
+  prove left == margin
+  @draw_inside(edit target, text[line.start..line.end], cell, left, top, op)
+  if not mark.is_empty() {
+    @draw_inside(edit target, mark, cell, left + line.width, top, op)
   }
 }
 
