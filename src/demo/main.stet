@@ -1,11 +1,15 @@
+// The demo's commands. The example to learn from is in example/, and starts at board.stet. The
+// benchmarks are in timing/, and check/ tests the optimized build.
+
 import cli
-import flipdot { Bitmap }
-import ./board { Board }
-import ./cells
-import ./glyphs
-import ./load
-import ./logo
-import ./self_check
+import ./check/self_check
+import ./example/board { Board }
+import ./example/display { braille, pbm, play, snapshot }
+import ./timing/bench
+import ./timing/cells
+import ./timing/glyphs
+import ./timing/load
+import ./timing/wide_glyph
 
 // A simulated flip-dot departure board.
 data Demo { command: Command }
@@ -30,48 +34,16 @@ fn main() -> u8 {
     :show(frame) => Console.print(braille(snapshot(Board.small(), frame)))
     :play(frames) => play(frames)
     :pbm(frame) => Console.print(pbm(snapshot(Board.large(), frame)))
-    :bench(frames) => bench(frames)
+    :bench(frames) => bench.time_large_board(frames)
     :load(frames) => time_load(frames)
     :cells(frames) => time_cells(frames)
     :long(piece, count) => Console.print(cells.lay_out_long_text(piece, count))
     :glyphs(first, last) => Console.print(glyphs.give_glyphs(first, last))
-    :logo(frames) => logo.time_unused_logo(frames)
+    :logo(frames) => wide_glyph.time_unused_logo(frames)
     :check(rounds) => return check(rounds)
   }
 
   0
-}
-
-fn snapshot(take board: Board, frame: Size) -> Bitmap {
-  board.compose(frame)
-  board.dots
-}
-
-fn play(frames: Size) {
-  var board = Board.small()
-  for frame in 0..frames {
-    board.compose(frame)
-    back_to_top = if frame == 0 { "" } else { "\u{1b}[{board.dots.height.ceil_div(4)}A" }
-    Console.print("{back_to_top}{braille(board.dots)}")
-    if Timer.sleep(50ms) is not :woke { return }
-  }
-}
-
-// Also counts the dots that a real board would have to flip, so no frame's work can be skipped.
-fn bench(frames: Size) {
-  var board = Board.large()
-  var previous = Bitmap(board.dots.width, board.dots.height), flips = 0
-  start = Clock.monotonic()
-  for frame in 0..frames {
-    board.compose(frame)
-    previous.draw(board.dots, 0, 0, :xor)
-    flips += previous.count_lit()
-    previous.draw(board.dots, 0, 0)
-  }
-
-  elapsed = Clock.monotonic() - start
-  dots = previous.width * previous.height
-  Console.print("{frames} frames of {dots} dots in {elapsed.ms()} ms, with {flips} flips")
 }
 
 fn time_load(frames: Size) {
@@ -97,31 +69,4 @@ fn check(rounds: Size) -> u8 {
 
   Console.print("{rounds} rounds matched")
   0
-}
-
-// The bit of a Braille character for each of its dots, which are two across and four down.
-const braille_bits = [[0x01, 0x08], [0x02, 0x10], [0x04, 0x20], [0x40, 0x80]]
-
-fn braille(dots: Bitmap) -> Text {
-  var text = ""
-  for top in 0..dots.height by 4 {
-    if top > 0 { text.push('\n') }
-    for left in 0..dots.width by 2 {
-      var code = 0x2800
-      for y in 0..4 {
-        for x in 0..2 {
-          if dots.get(left + x, top + y) == true { code |= braille_bits[y][x] }
-        }
-      }
-
-      text.push_char(Char.of(u32(code)) else panic("every Braille pattern is a character"))
-    }
-  }
-
-  text
-}
-
-// In this format 1 is black.
-fn pbm(dots: Bitmap) -> Text {
-  "P1\n{dots.width} {dots.height}\n{dots.picture().replace("#", "0").replace(".", "1")}"
 }

@@ -1,4 +1,4 @@
-// Times text in a font that has a wide logo, which the text doesn't use.
+// Times text in a font that has a wide glyph, a logo, which the text doesn't use.
 
 import flipdot { Bitmap, Font, Rect, classic_font }
 

@@ -2,7 +2,7 @@
 // drawing in every frame.
 
 import flipdot { Bitmap, Font, Op, Rect, classic_font }
-import ./flights { Airline, Flight, Status, timetable }
+import ../example/flights { Airline, Flight, Status, timetable }
 
 const width = 960
 const height = 346
@@ -49,7 +49,7 @@ type Scene {
   icons: List<Bitmap>,
   listings: List<Listing>,
   dimmer: Bitmap,
-  logo: Bitmap,
+  rings: Bitmap,
   notice: Bitmap,
 }
 
@@ -60,7 +60,7 @@ fn Scene.new() -> Scene {
     icons: Airline.all.map(airline => airline.icon()),
     listings: listings(),
     dimmer: Bitmap.parse("#.\n.#") catch e { panic("the pattern is damaged: {e}") },
-    logo: logo(),
+    rings: rings(),
     notice: font.render(notice),
     font,
   }
@@ -75,17 +75,17 @@ fn listings() -> List<Listing> {
   })
 }
 
-// Rings, in an oval.
-fn logo() -> Bitmap {
-  var logo = Bitmap(200, 100)
+// A large picture of oval rings.
+fn rings() -> Bitmap {
+  var rings = Bitmap(200, 100)
   for y in 0..100 {
     for x in 0..200 {
       distance = ((x - 100) * (x - 100) + 4 * (y - 50) * (y - 50)).isqrt()
-      logo.set(x, y, distance < 100 and distance / 10 % 2 == 1)
+      rings.set(x, y, distance < 100 and distance / 10 % 2 == 1)
     }
   }
 
-  logo
+  rings
 }
 
 fn row_area(place: Size) -> Rect {
@@ -120,7 +120,7 @@ fn Scene.compose(self, edit board: Bitmap, frame: Size) {
   board.scroll(row_area(37), frame % panel_width, 0)
   last_panel = Rect(width - panel_width, first_row, panel_width, rows * row_height)
   board.scroll(last_panel, 0, -1 - frame % row_height)
-  board.draw(@logo, frame * 3 % (width - 200), frame % (height - 100), Op.all[frame % 16])
+  board.draw(@rings, frame * 3 % (width - 200), frame % (height - 100), Op.all[frame % 16])
   board.tile(@notice, Rect(0, height - 12, width, @notice.height), -frame, height - 12)
 }
 
