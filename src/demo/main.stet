@@ -35,8 +35,8 @@ fn main() -> u8 {
     :play(frames) => play(frames)
     :pbm(frame) => Console.print(pbm(snapshot(Board.large(), frame)))
     :bench(frames) => bench.time_large_board(frames)
-    :load(frames) => time_load(frames)
-    :cells(frames) => time_cells(frames)
+    :load(frames) => time_frames(frames, () => "{load.count_flips(frames)} flips")
+    :cells(frames) => time_frames(frames, () => cells.lay_out_cities(frames))
     :long(piece, count) => Console.print(cells.lay_out_long_text(piece, count))
     :glyphs(first, last) => Console.print(glyphs.give_glyphs(first, last))
     :logo(frames) => wide_glyph.time_unused_logo(frames)
@@ -46,15 +46,10 @@ fn main() -> u8 {
   0
 }
 
-fn time_load(frames: Size) {
+// Prints what came of the frames, and logs how long they took.
+fn time_frames(frames: Size, run: fn() -> Text) {
   start = Clock.monotonic()
-  Console.print("{load.count_flips(frames)} flips")
-  Log.line("{frames} frames in {(Clock.monotonic() - start).ms()} ms")
-}
-
-fn time_cells(frames: Size) {
-  start = Clock.monotonic()
-  Console.print(cells.lay_out_cities(frames))
+  Console.print(run())
   Log.line("{frames} frames in {(Clock.monotonic() - start).ms()} ms")
 }
 

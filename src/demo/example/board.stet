@@ -1,14 +1,12 @@
 // A departure board, redrawn from nothing in every frame.
 
 import flipdot { Bitmap, Font, Rect, classic_font }
-import ./flights { Airline, Flight, minutes_between_flights, minutes_in_day, timetable }
+import ./flights { Airline, Flight, clock_time, minutes_between_flights, minutes_in_day, timetable }
+import ./row { Row, blink_gate, panel_width, row_height }
 
 pub const frames_per_minute = 30
-const frames_per_blink = 8
 const opening_minute = 9 * 60 + 4
 
-const panel_width = 240
-const row_height = 10
 const banner_height = 13
 
 const notice =
@@ -34,7 +32,7 @@ pub fn Board.new(panels: Size, rows: Size) -> Board {
     rows,
     icons: Airline.all.map(airline => airline.icon()),
     flights: timetable(),
-    times: List.filled_by(minutes_in_day, m => "{(m / 60).zero_pad(2)}:{(m % 60).zero_pad(2)}"),
+    times: List.filled_by(minutes_in_day, minute => clock_time(minute)),
     notice: font.render(notice),
     font,
   }
@@ -77,16 +75,16 @@ fn Board.draw_heading(edit self, now: Int) {
 fn Board.draw_flight(edit self, index: Size, x: Int, y: Int, now: Int, frame: Size) {
   flight = @flights[index]
   status = flight.status(now)
-  @dots.draw(@icons[Int(flight.airline)], x + 3, y + 1)
-  @font.draw(edit @dots, flight.number, x + 16, y + 1)
-  @font.draw(edit @dots, @times[flight.minute], x + 51, y + 1)
-  @font.draw_clipped(edit @dots, flight.city, Rect(x + 83, y, 70, row_height), x + 83, y + 1)
-  if status != :canceled { @font.draw(edit @dots, flight.gate, x + 158, y + 1) }
-  @font.draw(edit @dots, status.label, x + 182, y + 1)
-
-  if status == :boarding and frame / frames_per_blink % 2 == 0 {
-    @dots.fill(Rect(x + 156, y, 21, row_height - 1), :invert)
+  row = Row {
+    icon: @icons[Int(flight.airline)],
+    flight,
+    time: @times[flight.minute],
+    shows_gate: status != :canceled,
+    status: status.label,
   }
+
+  row.draw(edit @dots, @font, x, y)
+  if status == :boarding { blink_gate(edit @dots, x, y, frame) }
 
   // A flight slides off the board during the minute in which it leaves.
   if flight.minute == now {

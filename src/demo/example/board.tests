@@ -1,3 +1,5 @@
+import ./row { frames_per_blink }
+
 fn view(frame: Size, area: Rect) -> Bitmap {
   var board = Board.small()
   board.compose(frame)

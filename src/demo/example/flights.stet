@@ -6,6 +6,9 @@ import random
 pub const minutes_in_day = 24 * 60
 pub const minutes_between_flights = 5
 
+// Returns a minute of the day as a clock shows it, such as "09:04".
+pub fn clock_time(minute: Int) -> Text { "{(minute / 60).zero_pad(2)}:{(minute % 60).zero_pad(2)}" }
+
 pub table Airline | code: Str | picture: Str {
   arrow           | "AW"      | "...#..... ...##.... #..###... ######### #..###... ...##.... ...#....."
   gull            | "GU"      | "##.....## .###.###. ..#####.. ...###... ....#.... ......... .#######."

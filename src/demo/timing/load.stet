@@ -2,19 +2,18 @@
 // drawing in every frame.
 
 import flipdot { Bitmap, Font, Op, Rect, classic_font }
-import ../example/flights { Airline, Flight, Status, timetable }
+import ../example/flights { Airline, Flight, Status, clock_time, timetable }
+import ../example/row { Row, blink_gate, panel_width, row_height }
+import ./flips { Flips }
 
-const width = 960
+const width = panels * panel_width
 const height = 346
 const panels = 4
 const rows = 30
-const panel_width = width / panels
-const row_height = 10
 const heading_height = 22
 const first_row = heading_height + 2
 
 const frames_per_flight = 150
-const frames_per_blink = 8
 
 // Most have accents, and some are too long for their column.
 pub const cities: List<Text> = [
@@ -70,7 +69,7 @@ fn listings() -> List<Listing> {
   flights = timetable()
   List.filled_by(flights.size, i => Listing {
     flight: Flight { ..flights[i], city: cities[i * 7 % cities.size] },
-    time: "{(flights[i].minute / 60).zero_pad(2)}:{(flights[i].minute % 60).zero_pad(2)}",
+    time: clock_time(flights[i].minute),
     status: Status.all[i * i % 7 % 4],
   })
 }
@@ -105,16 +104,17 @@ fn Scene.compose(self, edit board: Bitmap, frame: Size) {
     Rect { x, y, .. } = row_area(place)
     Listing { flight, time, status } = @listings[first + place]
     is_canceled = place % 20 == 13
-    board.draw(@icons[Int(flight.airline)], x + 3, y + 1)
-    @font.draw(edit board, flight.number, x + 16, y + 1)
-    @font.draw(edit board, time, x + 51, y + 1)
-    @font.draw_clipped(edit board, flight.city, Rect(x + 83, y, 70, row_height), x + 83, y + 1)
-    @font.draw(edit board, flight.gate, x + 158, y + 1)
-    @font.draw(edit board, if is_canceled { "Canceled" } else { status.label }, x + 182, y + 1)
-    if is_canceled { board.tile(@dimmer, row_area(place), 0, 0, :mask) }
-    if place < 4 and frame / frames_per_blink % 2 == 0 {
-      board.fill(Rect(x + 156, y, 21, row_height - 1), :invert)
+    row = Row {
+      icon: @icons[Int(flight.airline)],
+      flight,
+      time,
+      shows_gate: true,
+      status: if is_canceled { "Canceled" } else { status.label },
     }
+
+    row.draw(edit board, @font, x, y)
+    if is_canceled { board.tile(@dimmer, row_area(place), 0, 0, :mask) }
+    if place < 4 { blink_gate(edit board, x, y, frame) }
   }
 
   board.scroll(row_area(37), frame % panel_width, 0)
@@ -127,13 +127,11 @@ fn Scene.compose(self, edit board: Bitmap, frame: Size) {
 // Composes that many frames, and returns how many dots a real board would have flipped.
 pub fn count_flips(frames: Size) -> Int {
   scene = Scene()
-  var board = Bitmap(width, height), previous = Bitmap(width, height), flips = 0
+  var board = Bitmap(width, height), flips = Flips(width, height)
   for frame in 0..frames {
     scene.compose(edit board, frame)
-    previous.draw(board, 0, 0, :xor)
-    flips += previous.count_lit()
-    previous.draw(board, 0, 0)
+    flips.add(board)
   }
 
-  flips
+  flips.count
 }
