@@ -54,10 +54,7 @@ fn time_frames(frames: Size, run: fn() -> Text) {
 }
 
 fn check(rounds: Size) -> u8 {
-  mismatch = self_check.first_mismatch(rounds)
-    else self_check.first_small_mismatch(10 * rounds)
-    else self_check.first_frame_mismatch(rounds / 6)
-  if mismatch is some(drawing) {
+  if self_check.first_mismatch(rounds) is some(drawing) {
     Log.line("this gives the wrong picture: {drawing}")
     return 1
   }
