@@ -1,7 +1,15 @@
 # flipdot
-One-bit bitmaps for a flip-dot board, and a blitter that combines any rectangle of one with another under any of the sixteen raster operations. Text and scrolling are built on it. Make your bitmaps and fonts once, in `main` or in constants, and drawing then allocates nothing.
+This is a Stet package for the software behind a flip-dot board, such as an airport's list of departures. It keeps the board's picture in a bitmap of one bit a dot, and draws text, icons and scrolling notices on it. Underneath is a blitter, which combines any rectangle of one bitmap with another under any of the sixteen raster operations. Make your bitmaps and fonts once, in `main` or in constants, and drawing then allocates nothing.
 
-Add it to a program with `stet add PATH/TO/flipdot local/flipdot`.
+## Your first board
+In an empty folder, make a program and add the package to it. In place of PATH/TO/flipdot, give the folder that this README.md is in.
+
+```sh
+stet new . tool empty
+stet add PATH/TO/flipdot local/flipdot
+```
+
+Replace src/main.stet with this program. It draws ten frames of a small board, and prints the last.
 
 ```stet
 import local/flipdot { Bitmap, Rect, classic_font }
@@ -24,6 +32,39 @@ fn main() {
 }
 ```
 
+Then run it from the same folder.
+
+```sh
+stet run
+```
+
+It prints a `#` for each lit dot. The gate is in the middle of a blink, and the notice has moved nine dots to the left.
+
+```text
+.......................................###################..............
+...........###........##...............#....####.####...##..............
+...#......#...#........#...............#.###.##..###.###.#..............
+.#.##.....#...#..####..#...###.........#.###.###.#######.#..............
+.######...#...#.#......#..#...#........#....####.######.##..............
+.#.##.....#...#..###...#..#...#........#.###.###.#####.###..............
+...#......#...#.....#..#..#...#........#.###.###.####.####..............
+...........###..####..###..###.........#....###...##.....#..............
+.......................................###################..............
+........................................................................
+........................................................................
+.............#..........................#..#............................
+.............#..........................#.......................#.......
+#..#...#.....####...###...###..#.##..####.##..####...####.....#.#.#.....
+.#.#...#.....#...#.#...#.....#.##...#...#..#..#...#.#...#......###......
+.#.#.#.#.....#...#.#...#..####.#....#...#..#..#...#.#...#.....#.#.#.....
+.#.#.#.#.....#...#.#...#.#...#.#....#...#..#..#...#.#...#.......#.......
+#...#.#......####...###...####.#.....####.###.#...#..####...............
+........................................................#...............
+.....................................................###................
+```
+
+A real board's driver would read each frame with `board.word`, 64 dots at a time.
+
 ## Text in a cell
 A cell is a rectangle that a text is laid out in. The text is broken into lines, before spaces and after hyphens, and is shortened if there's no room for them all.
 
@@ -39,25 +80,30 @@ fn main() {
 }
 ```
 
-That prints `shortened`, and a picture that begins:
+That prints the answer, and then the picture.
 
-    ..####.......##....##...........#.................#...........
-    .#............#...#.............#.................#...........
-    .#......###...#..####......####.####...###...####.#..#........
-    ..###..#...#..#...#.......#.....#...#.#...#.#.....#.#..####...
-    .....#.#####..#...#.......#.....#...#.#####.#.....##..........
-    .....#.#......#...#.......#.....#...#.#.....#.....#.#.........
-    .####...###..###..#........####.#...#..###...####.#..#........
-    ..............................................................
-    ..............................................................
-    ..............................................................
-    .....#..................##....................................
-    .........................#....................................
-    ....##..####.......####..#...###...####..###...####...........
-    .....#..#...#.....#......#..#...#.#.....#...#.#...............
-    .....#..#...#.....#......#..#...#..###..#####..###............
-    .....#..#...#.....#......#..#...#.....#.#.........#...........
-    ....###.#...#......####.###..###..####...###..####..#.#.#.....
+```text
+shortened
+..####.......##....##...........#.................#...........
+.#............#...#.............#.................#...........
+.#......###...#..####......####.####...###...####.#..#........
+..###..#...#..#...#.......#.....#...#.#...#.#.....#.#..####...
+.....#.#####..#...#.......#.....#...#.#####.#.....##..........
+.....#.#......#...#.......#.....#...#.#.....#.....#.#.........
+.####...###..###..#........####.#...#..###...####.#..#........
+..............................................................
+..............................................................
+..............................................................
+.....#..................##....................................
+.........................#....................................
+....##..####.......####..#...###...####..###...####...........
+.....#..#...#.....#......#..#...#.#.....#...#.#...............
+.....#..#...#.....#......#..#...#..###..#####..###............
+.....#..#...#.....#......#..#...#.....#.#.........#...........
+....###.#...#......####.###..###..####...###..####..#.#.#.....
+..............................................................
+..............................................................
+```
 
 These may follow the cell, in this order or by name, as in `gap: 0`:
 
@@ -101,15 +147,17 @@ fn main() {
 
 That prints:
 
-    .#........#......#.............
-    .#.......#.......#.............
-    .#.#....###...####.#####.......
-    .##....#...#.#...#....#........
-    ##.....#...#.#...#...#.........
-    .#.....#...#.#...#..#..........
-    .#####..###...####.#####.#.#.#.
-    ...............................
-    ...............................
+```text
+.#........#......#.............
+.#.......#.......#.............
+.#.#....###...####.#####.......
+.##....#...#.#...#....#........
+##.....#...#.#...#...#.........
+.#.....#...#.#...#..#..........
+.#####..###...####.#####.#.#.#.
+...............................
+...............................
+```
 
 The bitmap includes the gap after the character. It has to be as high as the font, or the call fails with `WrongHeight` and changes nothing. The font keeps its own copy of the bitmap. Fonts that were copied or scaled from it earlier don't change, so give the glyphs first, and then scale.
 

@@ -1,16 +1,30 @@
 #!/bin/sh
-# Releases each of README.md's examples, as the only source of a new program.
+# Follows README.md's first steps, and then releases each of its examples as the only source of a
+# new program. Each has to print what README.md shows after it.
 set -e
 . test/lib/importer.sh
 
-# The checksum of what each one prints, in order. A new example needs one too.
-set -- 2370032269 1291527771 770084759
-test "$(grep -c '^```stet' README.md)" -eq $#
+# Prints one of README.md's blocks. `block stet 2` is the second that's marked stet.
+block() {
+  awk -v kind="$1" -v number="$2" '
+    /^```/ { on = $0 == "```" kind && ++seen == number; next }
+    on
+  ' "$package/README.md"
+}
 
-for number in $(seq $#); do
-  awk -v number="$number" '/^```/ { on = /stet/ && ++seen == number; next } on' README.md | release
+mkdir "$folder/board"
+(
+  cd "$folder/board"
+  eval "$(block sh 1 | sed 's|PATH/TO/flipdot|"$package"|')"
+  block stet 1 > src/main.stet
+  eval "$(block sh 2)" > "$folder/printed"
+)
+block text 1 | diff - "$folder/printed"
+
+examples=$(grep -c '^```stet' README.md)
+test "$(grep -c '^```text' README.md)" -eq "$examples"
+for number in $(seq "$examples"); do
+  block stet "$number" | release
   "$app" > "$folder/printed"
-  cat "$folder/printed"
-  test "$(cksum < "$folder/printed" | cut -d ' ' -f 1)" = "$1"
-  shift
+  block text "$number" | diff - "$folder/printed"
 done
