@@ -117,10 +117,12 @@ These may follow the cell, in this order or by name, as in `gap: 0`:
 
 The answer is `:whole`, `:shortened` or `:not_shown`. To choose a shorter name or a smaller font first, `font.fit_in_cell(text, cell)` gives the same answer without drawing, and may be given a `gap` and a `mark`. NOTES.md has the exact rules.
 
-A shortened line is never cut between two digits, so "Gate B12 closed" becomes "Gate B..." and not "Gate B1...". That only keeps a run of 0 to 9 together, so "10:45" may still become "10:...". A hyphen that starts a word is no place to break after, so "-5" keeps its minus sign. That's only one that's first in its paragraph or follows a space, so "(-5)" may still break after its hyphen. A word that's too wide for the cell is still split wherever it has to be, even among digits.
+A shortened line is never cut between two digits, so "Gate B12 closed" becomes "Gate B..." and not "Gate B1...". That only keeps a run of 0 to 9 together, so "10:45" may still become "10:...", and "Oslo -15 C" may become "Oslo -...". A hyphen that starts a word is no place to break after, so "-5" keeps its minus sign. That's only one that's first in its paragraph or follows a space, so "(-5)" may still break after its hyphen. A word that's too wide for the cell is still split wherever it has to be, even among digits.
 
 ## One more glyph
-A character that a font lacks is drawn as a box. `set_glyph` gives it a glyph, or replaces the one that it has, in the built-in font, your own or a scaled one. It allocates, so do it while you set the board up.
+A character that a font lacks is drawn as its `missing` glyph, which in the built-in font is a box. That font has printable ASCII and the letters áãäéíñóöü. So a no-break space, a tab or a separate accent is a box too, though the text may look ordinary. If "Zürich" is written with a u and then U+0308, it comes out as "Zu", a box and "rich", and a cell still answers that it's whole.
+
+`set_glyph` gives a character a glyph, or replaces the one that it has, in the built-in font, your own or a scaled one. It allocates, so do it while you set the board up.
 
 ```stet
 import local/flipdot { Bitmap, classic_font }
@@ -161,7 +163,7 @@ That prints:
 
 The bitmap includes the gap after the character. It has to be as high as the font, or the call fails with `WrongHeight` and changes nothing. The font keeps its own copy of the bitmap. Fonts that were copied or scaled from it earlier don't change, so give the glyphs first, and then scale.
 
-A glyph that's over 32 dots wide only slows the lines that have it. From that glyph on, they may be drawn a character at a time, which takes about ten times as long (see Speed).
+A glyph that's over 32 dots wide only slows the lines that have it. From that glyph on, they may be drawn a character at a time, which takes about ten times as long (see Speed). text/wide.stet says how.
 
 ## The calls
 x grows to the right and y downward. A position or a rectangle may be anywhere, and whatever lies off a bitmap is left out.
@@ -199,7 +201,7 @@ x grows to the right and y downward. A position or a rectangle may be anywhere, 
 | `:only_source` | s and not t | `:not_only_source` | t or not s |
 
 ## The demo
-src/demo is a departure board with made-up flights, airline icons, blinking gates and a scrolling notice.
+src/demo is a departure board with made-up flights, airline icons, blinking gates and a scrolling notice. The example to learn from is src/demo/example, and it starts at board.stet. Beside it, timing/ has the benchmarks, and check/ tests the optimized build. Run these commands in the package's own folder.
 
     stet build src/demo/main.stet -o tmp/demo
     tmp/demo play 400                 # animates it, in a terminal of at least 120 by 25
@@ -222,42 +224,52 @@ Words are stored in upright strips, 64 dots wide, and not in rows. The shift and
 | A pattern is tiled a word at a time | It's at most 64 dots wide | raster/tile.stet |
 | A frame is cleared, copied or combined as one run of words | It starts at the left edge, and takes up the whole height | raster/blit.stet |
 
+A pattern that's over 64 dots wide and only a few high tiles slowly, since each copy is a blit of its own. Covering the large board takes about 4 microseconds with a pattern of 64 by 1, 150 with one of 65 by 1, and 16 with one of 65 by 9.
+
 ## What's proved, and what's tested
-Proved, for every bitmap, font, text, operation, position and rectangle, and whichever of the quicker ways is taken:
+A proof holds for every bitmap, font, text, operation, position and rectangle, and whichever of the quicker ways is taken. Each call has its claims at its top, and proved.stet says the main promises again through the public calls alone. To check it all, run `stet prove --thorough` and then `stet test --thorough --scripts` in the package's folder.
+
+### Proved: drawing changes the right dots, and no others
 - A blit gives the same picture as working one dot at a time, and dots outside the clipped rectangle never change. `blit_within` gives the same bitmap as a blit from a copy that was set aside first.
 - `set`, `draw`, `draw_clipped`, `fill`, `scroll` and `tile` do to each dot what the table of calls says, and change no dot outside their rectangle or window. `draw` gives the same bitmap as a blit of the whole source.
 - A line of text is its characters' glyphs, edge to edge, combined into just the dots that are in its window. `width_of` and `render` give that same line's width and dots.
-- A cell's text is broken into lines, shortened and placed by the rules in NOTES.md, and the picture is just those lines, each drawn in full. No dot outside the cell changes, so it never cuts through a character.
-- A shortened line never stops between two digits, whatever the mark.
-- A minus sign that starts a word is only put on another line than its first digit if the cell is too narrow for the two.
-- If a cell's answer is whole, its lines have every character that isn't a space or a paragraph end, once each and in order.
-- A cell's answer is the one that the rules give, with or without drawing, and nothing is drawn if it's "not shown". `line_count` counts the lines that the whole text needs, and gives none exactly when the width is too narrow.
-- A font has the glyphs that it was given, and its `missing` glyph for every other character. It's refused exactly when their heights differ.
-- `set_glyph` makes the bitmap that character's glyph, for all the drawing, measuring and scaling that's listed here, and changes no other character's. It's refused exactly when the height is wrong, and then changes nothing.
-- A font's height alone decides which quicker ways it's ready for, however it came by its glyphs and however wide some of them are. That drawing takes those ways is only tested.
-- The bits past a bitmap's right edge are always 0. `get` and `word` read the dots that were drawn, `count_lit` counts those that are lit, and two bitmaps of one size with the same dots are equal.
-- A new bitmap is dark. `parse` accepts a picture exactly when its lines are of one length and have only `#` and `.`, and gives its dots. Scaling a bitmap or a font makes each dot a square.
-- When a picture, a font or a glyph is refused, the place or the character that's named really is wrong.
+
+### Proved: drawing won't stop the board
 - Drawing never allocates, panics or hangs. That's `blit`, `blit_within`, `draw`, `draw_clipped`, `fill`, `scroll`, `tile`, `set` and the three calls that draw text. Nor do `fit_in_cell`, `line_count`, `get`, `count_lit`, or `word` for a word that the bitmap has.
 - Composing a frame of the demo never allocates, on any of its boards.
 
-Each of those calls has its claim at its top. proved.stet says the main promises again through the public calls alone, and the lemmas are in raster/proofs and text/proofs.
+### Proved: a driver reads what was drawn
+- `get` and `word` read the dots that were drawn, and the bits past a bitmap's right edge are always 0.
+- `count_lit` counts the dots that are lit, and two bitmaps of one size with the same dots are equal.
 
-Where the proofs stop:
+### Proved: a cell loses no text without saying so
+- A cell's text is broken into lines, shortened and placed by the rules above and in NOTES.md, and the picture is just those lines, each drawn in full. No dot outside the cell changes, so it never cuts through a character.
+- A cell's answer is the one that the rules give, with or without drawing. If it's whole, the lines have every character that isn't a space or a paragraph end, once each and in order. If it's "not shown", nothing is drawn.
+- `line_count` counts the lines that the whole text needs, and gives none exactly when the width is too narrow.
+- A shortened line never stops between two digits, whatever the mark. A minus sign that starts a word is only put on another line than its first digit if the cell is too narrow for the two.
+
+### Proved: bitmaps and fonts hold what you gave them
+- A new bitmap is dark. `parse` accepts a picture exactly when its lines are of one length and have only `#` and `.`, and gives its dots. Scaling a bitmap or a font makes each dot a square.
+- A font has the glyphs that it was given, and its `missing` glyph for every other character. It's refused exactly when their heights differ.
+- `set_glyph` makes the bitmap that character's glyph, for all the drawing, measuring and scaling that's listed here, and changes no other character's. It's refused exactly when the height is wrong, and then changes nothing.
+- When a picture, a font or a glyph is refused, the place or the character that's named really is wrong.
+- A font's height alone decides which quicker ways it's ready for, however it came by its glyphs and however wide some of them are. That drawing takes those ways is only tested.
+
+### Where the proofs stop
 - "Never allocates" is about the call, and not its arguments. If you pass a bitmap as its own source, your program copies it first, so use `blit_within`. To check your own code, write `claim never allocates` in the function that draws your frame.
 - The proofs take each operation's meaning from its row of the table in raster/op.stet. That the rows match their names is tested, for all 64 cases.
 - The proofs are about the source code, and not the vector instructions that it's compiled to. So scripts compare the optimized build with working one dot at a time, with and without AVX-512, on bitmaps up to a board's size. For cells they only check totals. The code for processors without AVX2, and for ARM, is only tried if the scripts are run on one.
 - Making, parsing, scaling, `set_glyph`, `width_of` and rendering are proved to give the right answer, but not that they never panic or hang.
 
-Only tested:
-- That a program which imports the package can be released, with no claims or proofs of its own. Scripts release the examples above, a program that makes every call, and programs with fonts and bitmaps in constants. One exception is known: Stet refuses a constant whose fonts are made by `List.filled_by`. Write `const fonts = [1, 2, 3].map(n => classic_font().scaled(n))` instead.
-- The defaults, such as `:paint` for text, a dark space behind a scroll, and a cell's gap and mark.
-- That a long text takes time in line with its length.
-- The speed, by a generous time limit, and that a bitmap with no dots costs no time to draw or scale.
-- That text takes at most twice as long in a font with a wide glyph that it doesn't use. It measures about the same.
-- That ordinary icons, labels and fonts take their quicker ways. Nothing but the benchmarks would show that narrow tiles or whole frames had lost theirs.
-- That giving a glyph is quick, even to every character in Unicode. That it changes no other font, and that the bitmap can be changed afterwards, are tested too, and follow from Stet's rule that each variable has its own value.
-- What `picture` writes, and that `parse` reads it back.
-- The built-in font's pictures, and what the demo draws.
+### Only tested
+- A program that imports the package can be released, with no claims or proofs of its own. Scripts release the examples above, a program that makes every call, and programs with fonts and bitmaps in constants. One exception is known: Stet refuses a constant whose fonts are made by `List.filled_by`. Write `const fonts = [1, 2, 3].map(n => classic_font().scaled(n))` instead.
+- The defaults are as this page gives them, such as `:paint` for text, a dark space behind a scroll, and a cell's gap and mark.
+- The boards are drawn within a generous time limit. A long text takes time in line with its length, and a bitmap with no dots costs no time to draw or scale.
+- Text takes at most twice as long in a font with a wide glyph that it doesn't use. It measures about the same.
+- Ordinary icons, labels and fonts take their quicker ways. Nothing but the benchmarks would show that narrow tiles or whole frames had lost theirs.
+- Giving a glyph is quick, even to every character in Unicode. It changes no other font, and the bitmap can be changed afterwards. Those two also follow from Stet's rule that each variable has its own value.
+- `picture` writes a bitmap's dots, and `parse` reads them back.
+- The built-in font's pictures, the words of a refusal, and what the examples and the demo draw are checked only by tests.
 
-Checked at run time: `word` panics if it's asked for a word that the bitmap doesn't have. So does a negative size, scale or gap, and making a bitmap or a font, or taking `width_of` a text, that is too large to address. A bitmap that doesn't fit in memory stops the program.
+### Checked at run time
+`word` panics if it's asked for a word that the bitmap doesn't have. A call also panics if it's given a negative size, scale or gap. So does making a bitmap or a font, or taking `width_of` a text, that is too large to address. A bitmap that doesn't fit in memory stops the program.
