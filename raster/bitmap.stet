@@ -221,13 +221,7 @@ pub fn Bitmap.parse(picture: Str) -> Bitmap fails BadPicture {
 
   var bitmap = Bitmap(width, rows.size)
   for y, row in rows {
-    invariant every done in 0..y { bitmap.has_row(done, rows[done].bytes) }
-
-    for x, c in row.bytes {
-      invariant bitmap.has_row(y, row.bytes[..x])
-
-      bitmap.set(x, y, c == '#')
-    }
+    for x, c in row.bytes { bitmap.set(x, y, c == '#') }
   }
 
   bitmap

@@ -74,9 +74,6 @@ pub fn Font.new(glyphs: Map<Char, Bitmap>, missing: Bitmap) -> Font fails WrongH
   for character, glyph in glyphs {
     invariant numbered.size == alphabet.size and numbered[missing_number] == missing
     invariant every each in numbered { each.height == missing.height }
-    invariant every code in ascii_size..0x11_0000 {
-      alphabet.spec_number_of(code) >= missing_number
-    }
 
     invariant every other: Char {
       numbered[alphabet.spec_number_of(Int(other))]

@@ -93,7 +93,6 @@ proof fn Plan.whole_strips_are_done(self, before: [u64], after: [u64], strips: I
 
   claim @is_done(before, after, 0, strips)
 
-  first_strips_have_dots(@source, @height, strips)
   prove every x: Int, y: Int {
     if 0 <= x < strips * word_size and 0 <= y < @height {
       dot_in(after, @height, x, y) == @dot(before, x, y)

@@ -72,7 +72,6 @@ proof fn left_of_icon_is_put(
 
   claim icon_is_in_strip(before, after, height, source, x, y, cover, strip)
 
-  run_has_dots(source.words, source.height, 0, 0, source.height)
   prove every column: Int, row: Int {
     if column >= 0 and column / word_size == strip and y <= row < y + source.height {
       dot_in(after, height, column, row)

@@ -1,10 +1,6 @@
-// What the loops that make a new bitmap have done so far.
+// What the loop that scales a bitmap has done so far.
 
 part of bitmap
-
-spec fn Bitmap.has_row(self, y: Int, line: [u8]) -> Bool {
-  every x in 0..line.size { @is_lit(x, y) == (line[x] == '#') }
-}
 
 // Whether `larger` has a square for each lit dot that comes before (x, y), and nothing else.
 spec fn Bitmap.is_scaled_before(self, larger: Bitmap, factor: Int, x: Int, y: Int) -> Bool {
