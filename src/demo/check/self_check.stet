@@ -121,7 +121,7 @@ fn first_small_mismatch(rounds: Size) -> Text? {
     (font, text) = (fonts[rng.below(fonts.size)], texts[rng.below(texts.size)])
     trial = Trial { piece, font, text, area, x, y, op }
     for call in SmallCall.all {
-      if trial.drawn(call, before) != trial.expected(call, before) {
+      if trial.drawn(call, copy before) != trial.expected(call, before) {
         return "{call.label} under {op.name} at ({x}, {y}), in round {round}"
       }
     }
